@@ -1,0 +1,105 @@
+// What follows from facts of the form "this event is older than that one". There's no geology here.
+
+// An event is known by its letter on the sheet, and 0 stands for A.
+pub const letter_count = 26
+pub type Letter = Int where 0 <= it < letter_count
+
+pub fn name(letter: Letter) -> Char { Char(u8(letter) + 'A') }
+
+pub data Fact { older: Letter, younger: Letter }
+
+// One way that things might have gone, which gives a time to each letter.
+pub spec data Past { times: List<Int> }
+
+pub spec fn fits(past: Past, facts: [Fact]) -> Bool {
+  past.times.size == letter_count
+    and every fact in facts { past.times[fact.older] < past.times[fact.younger] }
+}
+
+type Marks = [Bool; letter_count]
+
+spec fn all_later(past: Past, marked: Marks, start: Letter) -> Bool {
+  past.times.size == letter_count and every letter in 0..letter_count {
+    if marked[letter] { past.times[start] < past.times[letter] }
+  }
+}
+
+// Marks each event that a chain of one or more facts leads to from `start`.
+fn younger_than(facts: [Fact], start: Letter) -> Marks {
+  claim every fact in facts {
+    if fact.older == start or result[fact.older] { result[fact.younger] }
+  }
+
+  claim every past: Past {
+    if fits(past, facts) { all_later(past, result, start) }
+  }
+
+  var reached = [false; letter_count]
+  loop {
+    invariant every past: Past {
+      if fits(past, facts) { all_later(past, reached, start) }
+    }
+
+    next = facts.first_where(fact => {
+      (fact.older == start or reached[fact.older]) and not reached[fact.younger]
+    }) else return reached
+
+    reached[next.younger] = true
+  }
+}
+
+pub fn follows(facts: [Fact], older: Letter, younger: Letter) -> Bool {
+  // An order is only claimed if it holds in every past that fits the facts.
+  claim every past: Past {
+    if result and fits(past, facts) { past.times[older] < past.times[younger] }
+  }
+
+  claim if facts.has(Fact { older, younger }) { result }
+
+  younger_than(facts, older)[younger]
+}
+
+// No order is overlooked: if `a` before `b` doesn't follow, some past that fits has `b` first.
+pub proof fn could_be_reversed(facts: [Fact], past: Past, a: Letter, b: Letter) {
+  require fits(past, facts), a != b, not follows(facts, a, b)
+  claim any other: Past { fits(other, facts) and other.times[b] < other.times[a] }
+
+  // Put off `a`, and all that has to follow it, until after `b`.
+  later = younger_than(facts, a)
+  delay = max(past.times[b] - past.times[a] + 1, 0)
+  other = Past {
+    times: range_list(0, letter_count).map(letter => {
+      past.times[letter] + if letter == a or later[letter] { delay } else { 0 }
+    }),
+  }
+
+  prove fits(other, facts) and other.times[b] < other.times[a]
+}
+
+// Leaves out each fact that follows from the others.
+pub fn essential(facts: [Fact]) -> List<Fact> {
+  claim every fact in result { facts.has(fact) }
+  claim every past: Past { fits(past, result) == fits(past, facts) }
+
+  var kept = copy facts
+  for fact in facts {
+    invariant every each in kept { facts.has(each) }
+    invariant every past: Past {
+      if fits(past, kept) { fits(past, facts) }
+    }
+
+    others = kept.filter(other => other != fact)
+    if follows(others, fact.older, fact.younger) { kept = others }
+  }
+
+  kept
+}
+
+pub fn is_open(facts: [Fact], a: Letter, b: Letter) -> Bool {
+  a != b and not follows(facts, a, b) and not follows(facts, b, a)
+}
+
+// Returns one order of the events that keeps all of the facts, oldest first.
+pub fn some_order(facts: [Fact], events: [Letter]) -> List<Letter> {
+  events.sorted_by(event => events.count(other => follows(facts, other, event)))
+}
