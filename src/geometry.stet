@@ -1,0 +1,127 @@
+// Exact geometry for a cross section, so that two rocks never touch, or part, by a rounding error.
+//
+// x is in decimeters. A line's height is in millimeters, which makes its slope a whole percentage.
+// Tilting and faulting keep both numbers whole, and only the x where two lines cross is a fraction.
+import vectors { Vec2 }
+
+// A place for drawing or measuring, in decimeters both ways, with y upward.
+pub type Point = Vec2<F64>
+
+pub const millimeters_per_decimeter = 100
+
+// This is kept in lowest terms, so that `==` compares values.
+pub type Fraction { numerator: Int, denominator: Int } where denominator > 0
+
+pub fn whole(n: Int) -> Fraction { Fraction { numerator: n, denominator: 1 } }
+
+pub fn Fraction.new(numerator: Int, denominator: Int) -> Fraction {
+  require denominator != 0
+
+  divisor = numerator.gcd(denominator) * denominator.sign()
+  Fraction { numerator: numerator / divisor, denominator: denominator / divisor }
+}
+
+pub fn Fraction.is_less(self, other: Fraction) -> Bool {
+  @numerator * other.denominator < other.numerator * @denominator
+}
+
+fn Fraction.plus(self, n: Int) -> Fraction {
+  Fraction { ..self, numerator: @numerator + n * @denominator }
+}
+
+pub fn Fraction.float(self) -> F64 { F64(@numerator) / F64(@denominator) }
+
+pub data Line { slope: Int, intercept: Int }
+
+// Both x and y are in decimeters.
+pub fn Line.through(x: Int, y: Int, slope: Int) -> Line {
+  Line { slope, intercept: y * millimeters_per_decimeter - slope * x }
+}
+
+pub fn Line.level(y: Int) -> Line { Line.through(0, y, 0) }
+
+pub fn Line.height(self, x: Int) -> Int { @slope * x + @intercept }
+
+pub fn Line.point(self, x: F64) -> Point {
+  Vec2 { x, y: (F64(@slope) * x + F64(@intercept)) / F64(millimeters_per_decimeter) }
+}
+
+pub fn Line.lifted(self, lift: Line) -> Line {
+  Line { slope: @slope + lift.slope, intercept: @intercept + lift.intercept }
+}
+
+// Moves the line along `plane`, by `heave` decimeters to the right.
+pub fn Line.slid(self, plane: Line, heave: Int) -> Line {
+  Line { ..self, intercept: @intercept + (plane.slope - @slope) * heave }
+}
+
+// A range of x, which is never empty.
+pub data Span { left: Fraction, right: Fraction } where left.is_less(right)
+
+pub fn Span.new(left: Int, right: Int) -> Span { Span { left: whole(left), right: whole(right) } }
+
+fn Span.from(self, x: Fraction) -> Span? {
+  if not x.is_less(@right) { return none }
+  if @left.is_less(x) { Span { ..self, left: x } } else { self }
+}
+
+fn Span.until(self, x: Fraction) -> Span? {
+  if not @left.is_less(x) { return none }
+  if x.is_less(@right) { Span { ..self, right: x } } else { self }
+}
+
+pub fn Span.overlap(self, other: Span) -> Span? { (try @from(other.left)).until(other.right) }
+
+// Returns the part of the span in which `upper` is higher than `lower`.
+pub fn Span.where_above(self, upper: Line, lower: Line) -> Span? {
+  gain = upper.slope - lower.slope
+  if gain == 0 {
+    return if upper.intercept > lower.intercept { self } else { none }
+  }
+
+  crossing = Fraction(lower.intercept - upper.intercept, gain)
+  if gain > 0 { @from(crossing) } else { @until(crossing) }
+}
+
+// A polygon with upright sides, one of which may have no height. All rock is made of these.
+pub data Trapezoid { span: Span, floor: Line, ceiling: Line }
+
+pub fn Trapezoid.within(self, span: Span) -> Trapezoid? {
+  Trapezoid { ..self, span: try @span.overlap(span) }
+}
+
+pub fn Trapezoid.below(self, line: Line) -> List<Trapezoid> {
+  if line == @ceiling { return [self] }
+  kept = @span.where_above(line, @floor) else return []
+  var parts = List<Trapezoid>()
+  if kept.where_above(line, @ceiling) is some(span) { parts.push(Trapezoid { ..self, span }) }
+  if kept.where_above(@ceiling, line) is some(span) {
+    parts.push(Trapezoid { ..self, span, ceiling: line })
+  }
+
+  parts
+}
+
+pub fn Trapezoid.above(self, line: Line) -> List<Trapezoid> {
+  if line == @floor { return [self] }
+  kept = @span.where_above(@ceiling, line) else return []
+  var parts = List<Trapezoid>()
+  if kept.where_above(@floor, line) is some(span) { parts.push(Trapezoid { ..self, span }) }
+  if kept.where_above(line, @floor) is some(span) {
+    parts.push(Trapezoid { ..self, span, floor: line })
+  }
+
+  parts
+}
+
+pub fn Trapezoid.lifted(self, lift: Line) -> Trapezoid {
+  Trapezoid { ..self, floor: @floor.lifted(lift), ceiling: @ceiling.lifted(lift) }
+}
+
+pub fn Trapezoid.slid(self, plane: Line, heave: Int) -> Trapezoid {
+  Trapezoid {
+    span: Span { left: @span.left.plus(heave), right: @span.right.plus(heave) },
+    floor: @floor.slid(plane, heave),
+    ceiling: @ceiling.slid(plane, heave),
+  }
+}

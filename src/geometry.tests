@@ -1,0 +1,34 @@
+// Small numbers make lines meet at corners and lie along edges.
+type Small = Int where -6 <= it <= 6
+
+fn area(shape: Trapezoid) -> F64 {
+  (left, right) = (shape.span.left.float(), shape.span.right.float())
+  middle = (left + right) / 2.0
+  (right - left) * (shape.ceiling.point(middle).y - shape.floor.point(middle).y)
+}
+
+expect Fraction(6, -4) == Fraction(-3, 2) and Fraction(0, -7) == whole(0)
+expect Fraction(1, 3).is_less(Fraction(1, 2)) and not whole(1).is_less(whole(1))
+expect Span(0, 5).overlap(Span(3, 9)) == Span(3, 5)
+expect Span(0, 5).overlap(Span(5, 9)) is none
+
+test "a cut loses no rock, and leaves each part on its own side" (
+  x: Small,
+  y: Small,
+  slope: Small,
+) {
+  shape = Trapezoid { span: Span(-4, 4), floor: Line.level(-2), ceiling: Line.through(0, 2, 100) }
+  line = Line.through(x, y, slope * 50)
+  (lower, upper) = (shape.below(line), shape.above(line))
+
+  expect ((lower + upper).sum(area) - area(shape)).abs() < 1e-9
+  expect (lower + upper).all(part => area(part) > 0.0)
+  expect lower.all(part => part.span.where_above(part.ceiling, line) is none)
+  expect upper.all(part => part.span.where_above(line, part.floor) is none)
+}
+
+test "a block slides along its fault without opening a gap" (slope: Small, heave: Small) {
+  plane = Line.through(3, 4, slope * 50)
+  expect plane.slid(plane, heave) == plane
+  expect Line.level(0).slid(plane, heave).height(0) == slope * 50 * heave
+}
