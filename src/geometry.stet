@@ -40,8 +40,6 @@ pub fn Line.through(x: Int, y: Int, slope: Int) -> Line {
 
 pub fn Line.level(y: Int) -> Line { Line.through(0, y, 0) }
 
-pub fn Line.height(self, x: Int) -> Int { @slope * x + @intercept }
-
 pub fn Line.point(self, x: F64) -> Point {
   Vec2 { x, y: (F64(@slope) * x + F64(@intercept)) / F64(millimeters_per_decimeter) }
 }
@@ -124,4 +122,17 @@ pub fn Trapezoid.slid(self, plane: Line, heave: Int) -> Trapezoid {
     floor: @floor.slid(plane, heave),
     ceiling: @ceiling.slid(plane, heave),
   }
+}
+
+// Whether some length of this shape's right side is shared with the left side of `next`.
+pub fn Trapezoid.leads_into(self, next: Trapezoid) -> Bool {
+  x = @span.right
+  x == next.span.left
+    and max(@floor.scaled_height(x), next.floor.scaled_height(x))
+      < min(@ceiling.scaled_height(x), next.ceiling.scaled_height(x))
+}
+
+// The height at x, times the denominator of x.
+fn Line.scaled_height(self, x: Fraction) -> Int {
+  @slope * x.numerator + @intercept * x.denominator
 }

@@ -30,5 +30,5 @@ test "a cut loses no rock, and leaves each part on its own side" (
 test "a block slides along its fault without opening a gap" (slope: Small, heave: Small) {
   plane = Line.through(3, 4, slope * 50)
   expect plane.slid(plane, heave) == plane
-  expect Line.level(0).slid(plane, heave).height(0) == slope * 50 * heave
+  expect Line.level(0).slid(plane, heave).intercept == slope * 50 * heave
 }

@@ -1,0 +1,168 @@
+// The exposed face: the part of the rock that a student sees, lettered in no particular order.
+import graph
+import random
+import ./geometry { Line, Point, Span, Trapezoid }
+import ./history { Cell, Event, Time }
+import ./order { Letter }
+
+// In decimeters.
+pub const width = 800
+pub const height = 460
+
+// A tilt makes no rock and no line, so it's known by a layer that it was the first to tip.
+pub type Kind = layer | dike | fault | erosion | tilt(first_tipped: Letter)
+
+// One connected area of a layer or a dike.
+pub data Body { rock: Letter, shapes: List<Trapezoid> }
+
+pub data Segment { span: Span, line: Line }
+
+pub fn Segment.start(self) -> Point { @line.point(@span.left.float()) }
+pub fn Segment.end(self) -> Point { @line.point(@span.right.float()) }
+
+// A straight stretch where rock meets rock. `surface` is the fault or erosion surface there.
+pub data Seam { segment: Segment, below: Letter, above: Letter, surface: Letter? }
+
+// Nothing in a Face says when anything happened.
+pub data Face {
+  kinds: List<Kind>,  // By letter.
+  bodies: List<Body>,
+  seams: List<Seam>,  // From left to right.
+  ground: List<Segment>,
+}
+
+pub fn Face.letters(self) -> List<Letter> { List.filled_by(@kinds.size, at => Letter(at)) }
+
+pub data Exposure {
+  face: Face,
+  true_times: List<Time>,  // By letter.
+}
+
+// Plays the events, and gives a letter to each one that has left something to see.
+pub fn expose(events: [Event], edit rng: random.Rng) -> Exposure {
+  cells = history.play(events).flat_map(in_view)
+  joints = find_joints(cells)
+
+  var times = List<Time>()
+  for time in 0..events.size {
+    is_rock = cells.any(cell => cell.made_by == time)
+    is_surface = joints.any(joint => {
+      cells[joint.lower].top_cut_by == time and cells[joint.upper].made_by is not none
+    })
+
+    if is_rock or is_surface or first_tipped(events, times, time) is not none { times.push(time) }
+  }
+
+  rng.shuffle(edit times)
+  face = Face {
+    kinds: times.map(time => kind_of(events, times, time)),
+    bodies: find_bodies(cells, joints, times),
+    seams: joined(joints.filter_map(joint => seam_at(joint, cells, times))),
+    ground: joints.filter(joint => cells[joint.upper].made_by is none).map(joint => joint.segment),
+  }
+
+  Exposure { face, true_times: times }
+}
+
+fn in_view(cell: Cell) -> List<Cell> {
+  inside = cell.shape.within(Span(0, width)) else return []
+  inside.above(Line.level(0))
+    .flat_map(shape => shape.below(Line.level(height)))
+    .map(shape => Cell { ..cell, shape })
+}
+
+fn letter_at(times: [Time], time: Time) -> Letter {
+  times.find(time) else panic("every event in view has a letter")
+}
+
+// For a tilt, returns one of the `visible` layers that settled since the tilt before it.
+fn first_tipped(events: [Event], visible: [Time], time: Time) -> Time? {
+  if events[time] is not :tilt(_) { return none }
+  since = events[..time].find_last_where(event => event is :tilt(_)) else 0
+  visible.first_where(each => since <= each < time and events[each] is :deposit(_))
+}
+
+fn kind_of(events: [Event], times: [Time], time: Time) -> Kind {
+  match events[time] {
+    :deposit(_) => :layer
+    :dike(_, _) => :dike
+    :fault(_, _) => :fault
+    :erosion(_) => :erosion
+    :tilt(_) => {
+      layer = first_tipped(events, times, time) else panic("a tilt is only seen in its layers")
+      :tilt(letter_at(times, layer))
+    }
+  }
+}
+
+// Where a cell of rock touches the cell above it. Both are positions in the list of cells.
+data Joint { segment: Segment, lower: Size, upper: Size }
+
+fn find_joints(cells: [Cell]) -> List<Joint> {
+  var joints = List<Joint>()
+  for lower, cell in cells {
+    if cell.made_by is none { continue }
+    for upper, other in cells {
+      if other.shape.floor != cell.shape.ceiling { continue }
+      span = cell.shape.span.overlap(other.shape.span) else continue
+      joints.push(Joint { segment: Segment { span, line: cell.shape.ceiling }, lower, upper })
+    }
+  }
+
+  joints.sort_with((a, b) => a.segment.span.left.is_less(b.segment.span.left))
+  joints
+}
+
+fn seam_at(joint: Joint, cells: [Cell], times: [Time]) -> Seam? {
+  below = letter_at(times, try cells[joint.lower].made_by)
+  above = letter_at(times, try cells[joint.upper].made_by)
+  surface = cells[joint.lower].top_cut_by.map(time => letter_at(times, time))
+  if below == above and surface is none { return none }
+  Seam { segment: joint.segment, below, above, surface }
+}
+
+// Joins the pieces that carry on from one another. They have to come from left to right.
+fn joined(pieces: [Seam]) -> List<Seam> {
+  var seams = List<Seam>()
+  for piece in pieces {
+    before = seams.find_where(seam => {
+      seam.segment.span.right == piece.segment.span.left
+        and seam.segment.line == piece.segment.line
+        and Seam { ..seam, segment: piece.segment } == piece
+    })
+
+    if before is some(at) {
+      seams[at].segment.span = Span { ..seams[at].segment.span, right: piece.segment.span.right }
+    } else {
+      seams.push(piece)
+    }
+  }
+
+  seams
+}
+
+fn find_bodies(cells: [Cell], joints: [Joint], times: [Time]) -> List<Body> {
+  var groups = graph.UnionFind.new()
+  for joint in joints {
+    (lower, upper) = (cells[joint.lower], cells[joint.upper])
+    if lower.made_by == upper.made_by and lower.top_cut_by is none {
+      _ = groups.union(joint.lower, joint.upper)
+    }
+  }
+
+  for i, left in cells {
+    for j, right in cells {
+      if left.made_by == right.made_by and left.shape.leads_into(right.shape) {
+        _ = groups.union(i, j)
+      }
+    }
+  }
+
+  var bodies = Map<Size, Body>()
+  for at, cell in cells {
+    rock = letter_at(times, cell.made_by else continue)
+    bodies.get_or_insert(groups.find(at), Body { rock, shapes: [] }).shapes.push(cell.shape)
+  }
+
+  bodies.values().sorted_by(body => body.rock)
+}

@@ -1,0 +1,34 @@
+import ./model { dike_from, fault_from, planed_to, tilt_by }
+
+fn exposed(events: [Event]) -> Exposure {
+  var rng = random.new(1)
+  expose(events, edit rng)
+}
+
+fn seen(events: [Event]) -> List<Time> { exposed(events).true_times.sorted() }
+
+test "a layer that has eroded away gets no letter" {
+  expect seen([:deposit(100), :deposit(200), planed_to(100), :deposit(300)]) == [0, 2, 3]
+}
+
+test "nor does a layer that's still buried, a fault out of view or today's ground" {
+  expect seen([:deposit(0), :deposit(200), fault_from(1500, 200, -10), planed_to(150)]) == [1]
+}
+
+test "a tilt is seen only if a layer that it was the first to tip is" {
+  expect seen([:deposit(200), tilt_by(10), tilt_by(10)]) == [0, 1]
+  expect seen([:deposit(200), tilt_by(10), planed_to(-50), :deposit(100)]) == [3]
+}
+
+test "a dike parts each layer in two, and is one body itself" {
+  Exposure { face, true_times } = exposed([:deposit(100), :deposit(200), dike_from(400, 200)])
+  expect face.bodies.map(body => true_times[body.rock]).sorted() == [0, 0, 1, 1, 2]
+  expect face.seams.size == 6
+}
+
+test "a fault is a seam even with the same layer on both sides" {
+  Exposure { face, true_times } = exposed([:deposit(200), fault_from(400, 200, 10), planed_to(150)])
+  [seam] = face.seams else panic("expected one seam")
+  expect seam.below == seam.above and seam.surface == letter_at(true_times, 1)
+  expect seam.segment.span == Span(400, 475)
+}
