@@ -15,13 +15,30 @@ pub type Kind = layer | dike | fault | erosion | tilt(first_tipped: Letter)
 // One connected area of a layer or a dike.
 pub data Body { rock: Letter, shapes: List<Trapezoid> }
 
+pub fn Body.holds(self, at: Point) -> Bool { @shapes.any(shape => shape.holds(at)) }
+
 pub data Segment { span: Span, line: Line }
 
 pub fn Segment.start(self) -> Point { @line.point(@span.left.float()) }
 pub fn Segment.end(self) -> Point { @line.point(@span.right.float()) }
 
+pub fn Segment.length(self) -> F64 { (@end() - @start()).length() }
+
+// Returns evenly spaced places along the segment, about `gap` apart. One is its middle.
+pub fn Segment.places(self, gap: F64) -> List<Point> {
+  count = 1 + 2 * ((@length() / gap / 2.0).to_int() else panic("a segment has a finite length"))
+  List.filled_by(count, at => @start().mix(@end(), (F64(at) + 0.5) / F64(count)))
+}
+
+pub fn Segment.distance(self, at: Point) -> F64 {
+  (along, offset) = (@end() - @start(), at - @start())
+  (offset - along.scale((offset.dot(along) / along.length_squared()).clamp(0.0, 1.0))).length()
+}
+
 // A straight stretch where rock meets rock. `surface` is the fault or erosion surface there.
 pub data Seam { segment: Segment, below: Letter, above: Letter, surface: Letter? }
+
+pub fn Seam.touches(self, rock: Letter) -> Bool { @below == rock or @above == rock }
 
 // Nothing in a Face says when anything happened.
 pub data Face {
@@ -32,6 +49,22 @@ pub data Face {
 }
 
 pub fn Face.letters(self) -> List<Letter> { List.filled_by(@kinds.size, at => Letter(at)) }
+
+// Whether one layer simply rests on another there.
+pub fn Face.is_bedding(self, seam: Seam) -> Bool {
+  seam.surface is none and @kinds[seam.below] is :layer and @kinds[seam.above] is :layer
+}
+
+// The distance from a place to the edge of the rock, or to the nearest seam that's in the way.
+pub fn Face.room(self, at: Point, is_in_the_way: fn(Seam) -> Bool) -> F64 {
+  var room = min(at.y, min(at.x, F64(width) - at.x))
+  for segment in @ground { room = min(room, segment.distance(at)) }
+  for seam in @seams {
+    if is_in_the_way(seam) { room = min(room, seam.segment.distance(at)) }
+  }
+
+  room
+}
 
 pub data Exposure {
   face: Face,

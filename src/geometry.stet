@@ -84,6 +84,11 @@ pub fn Span.where_above(self, upper: Line, lower: Line) -> Span? {
 // A polygon with upright sides, one of which may have no height. All rock is made of these.
 pub data Trapezoid { span: Span, floor: Line, ceiling: Line }
 
+pub fn Trapezoid.holds(self, at: Point) -> Bool {
+  @span.left.float() <= at.x <= @span.right.float()
+    and @floor.point(at.x).y <= at.y <= @ceiling.point(at.x).y
+}
+
 pub fn Trapezoid.within(self, span: Span) -> Trapezoid? {
   Trapezoid { ..self, span: try @span.overlap(span) }
 }
