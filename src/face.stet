@@ -17,6 +17,13 @@ pub data Body { rock: Letter, shapes: List<Trapezoid> }
 
 pub fn Body.holds(self, at: Point) -> Bool { @shapes.any(shape => shape.holds(at)) }
 
+pub fn Body.borders(self, segment: Segment) -> Bool {
+  @shapes.any(shape => {
+    (shape.floor == segment.line or shape.ceiling == segment.line)
+      and shape.span.overlap(segment.span) is not none
+  })
+}
+
 pub data Segment { span: Span, line: Line }
 
 pub fn Segment.start(self) -> Point { @line.point(@span.left.float()) }

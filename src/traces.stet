@@ -8,6 +8,7 @@ pub data Trace { maker: Letter, seams: List<Seam> } where seams.size > 0
 
 pub fn Trace.first(self) -> Seam { @seams[0] }
 pub fn Trace.last(self) -> Seam { @seams[@seams.size - 1] }
+pub fn Trace.length(self) -> F64 { @seams.sum(seam => seam.segment.length()) }
 pub fn Trace.is_dike_wall(self) -> Bool { @first().surface is none }
 
 pub fn Trace.distance_to_end(self, at: Point) -> F64 {

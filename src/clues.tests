@@ -1,0 +1,75 @@
+import random
+import ./history { Event }
+import ./invent { Level }
+import ./model { dike_from, fault_from, planed_to, tilt_by }
+
+// Returns the essential facts that are plain to see, with each event named by its true time.
+fn reading(events: [Event]) -> Text {
+  var rng = random.new(1)
+  exposure = face.expose(events, edit rng)
+  plain = read_face(exposure.face, labels.place(exposure.face)).filter(clue => clue.is_plain())
+  order.essential(plain.map(clue => clue.fact))
+    .map(fact => "{exposure.true_times[fact.older]}<{exposure.true_times[fact.younger]}")
+    .sorted()
+    .join(" ")
+}
+
+test "layers are read from the bottom up" {
+  expect reading([:deposit(100), :deposit(200), :deposit(300)]) == "0<1 1<2"
+}
+
+test "a dike and a fault that never meet aren't ordered" {
+  expect reading([:deposit(400), dike_from(100, 300), fault_from(600, 300, 10), planed_to(300)])
+    == "0<1 0<2"
+}
+
+test "of two cuts that cross, the unbroken one is younger" {
+  first = each(dike_from(300, 200), fault_from(300, 200, 15))
+  second = each(dike_from(480, -200), fault_from(480, -200, 15))
+  expect reading([:deposit(450), first, second, planed_to(380)]) == "0<1 1<2"
+}
+
+test "a cut that ends at an erosion surface is older than it, and one that crosses is younger" {
+  cut = each(dike_from(300, 200), fault_from(300, 200, 15))
+  expect reading([:deposit(300), cut, planed_to(200), :deposit(400)]) == "0<1 1<2 2<3"
+  expect reading([:deposit(300), planed_to(200), :deposit(400), cut]) == "0<1 1<2 2<3"
+}
+
+test "an angular unconformity dates a tilt, but a dike below it could be older or younger" {
+  events: List<Event> = [
+    :deposit(100),
+    :deposit(400),
+    tilt_by(20),
+    dike_from(300, 200),
+    planed_to(250),
+    :deposit(320),
+    :deposit(400),
+  ]
+  expect reading(events) == "0<1 1<2 1<3 2<4 3<4 4<5 5<6"
+}
+
+test "an erosion surface between parallel layers is older than their tilt" {
+  events: List<Event> = [
+    :deposit(100),
+    :deposit(300),
+    planed_to(200),
+    :deposit(280),
+    :deposit(360),
+    tilt_by(15),
+  ]
+  expect reading(events) == "0<1 1<2 2<3 3<4 4<5"
+}
+
+test "a sliver is no evidence" {
+  expect reading([:deposit(100), :deposit(102), :deposit(300)]) == ""
+}
+
+test "no clue, however faint, goes against what happened" (level: Level, seed: u32) {
+  var rng = random.new(seed)
+  exposure = face.expose(invent.history(level, edit rng), edit rng)
+  clues = read_face(exposure.face, labels.place(exposure.face))
+  expect clues.size > 0
+  for clue in clues {
+    expect exposure.true_times[clue.fact.older] < exposure.true_times[clue.fact.younger]
+  }
+}
