@@ -77,7 +77,7 @@ fn View.junctions(self) -> List<Clue> {
   var clues = List<Clue>()
   for line in @traces {
     if line.is_dike_wall() { continue }
-    for at in [line.first().segment.start(), line.last().segment.end()] {
+    for at in line.ends() {
       [through] = @traces.filter(other => passes_through(other, at)) else continue
       room = if @is_named(line) and @is_named(through) {
         min(through.distance_to_end(at), @room(at, _ => false))
@@ -93,8 +93,7 @@ fn View.junctions(self) -> List<Clue> {
 }
 
 fn passes_through(line: Trace, at: Point) -> Bool {
-  line.distance_to_end(at) > touching
-    and line.seams.any(seam => seam.segment.distance(at) < touching)
+  line.distance_to_end(at) > touching and line.distance(at) < touching
 }
 
 fn View.tilts(self) -> List<Clue> {

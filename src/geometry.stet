@@ -44,6 +44,8 @@ pub fn Line.point(self, x: F64) -> Point {
   Vec2 { x, y: (F64(@slope) * x + F64(@intercept)) / F64(millimeters_per_decimeter) }
 }
 
+pub fn Line.degrees(self) -> F64 { (F64(@slope) / 100.0).atan().to_degrees() }
+
 pub fn Line.lifted(self, lift: Line) -> Line {
   Line { slope: @slope + lift.slope, intercept: @intercept + lift.intercept }
 }

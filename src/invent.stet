@@ -5,11 +5,11 @@ import ./face
 import ./geometry { Line, Span }
 import ./history { Event, Reach, world_left, world_right }
 
-// `cuts` counts faults and dikes together.
-pub table Level | eras: Int | cuts: Int | fewest_events: Int | most_events: Int {
-  easy          | 2         | 1         | 6                  | 9
-  medium        | 2         | 3         | 10                 | 13
-  hard          | 3         | 4         | 14                 | 18
+// `cuts` counts faults and dikes together, and `thickness` is that of a typical level layer.
+pub table Level | eras: Int | cuts: Int | thickness: Int | fewest_events: Int | most_events: Int {
+  easy          | 2         | 1         | 110            | 7                  | 9
+  medium        | 2         | 3         | 78             | 11                 | 13
+  hard          | 3         | 4         | 72             | 15                 | 18
 }
 
 data Era {
@@ -29,7 +29,7 @@ pub fn history(level: Level, edit rng: Rng) -> List<Event> {
   eras = plan(level, edit rng)
   var events = List<Event>()
   for at, era in eras {
-    events += layers(era, edit rng)
+    events += layers(era, level.thickness, edit rng)
     events += disturbances(era, edit rng)
     surface = if at == eras.size - 1 {
       skyline(era.top, edit rng)
@@ -78,12 +78,12 @@ fn either_way(amount: Int, edit rng: Rng) -> Int {
 
 // The pile is made so deep that the era's erosion bites everywhere, even where the rock has sunk.
 // Otherwise a later layer could settle against a fault's scarp, and seem to be cut by it.
-fn layers(era: Era, edit rng: Rng) -> List<Event> {
+fn layers(era: Era, thickness: Int, edit rng: Rng) -> List<Event> {
   sag = era.tilt.abs() * (face.width / 2 + 100) / 100
   needed = era.top + buried_relief + sag + most_throw * era.cuts.count(cut => cut is :fault)
 
   // Tilting brings more of the pile into view, so those layers are thicker and start lower.
-  usual = if era.floor == 0 { 70 + era.dip.abs() } else { 52 + era.dip.abs() }
+  usual = thickness + era.dip.abs() * 3 / 2
   var level = if era.floor == 0 { -sag } else { era.floor }, events = List<Event>()
   while level <= needed {
     level += rng.between(usual * 7 / 10, usual * 13 / 10)

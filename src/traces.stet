@@ -11,8 +11,17 @@ pub fn Trace.last(self) -> Seam { @seams[@seams.size - 1] }
 pub fn Trace.length(self) -> F64 { @seams.sum(seam => seam.segment.length()) }
 pub fn Trace.is_dike_wall(self) -> Bool { @first().surface is none }
 
+pub fn Trace.ends(self) -> [Point; 2] { [@first().segment.start(), @last().segment.end()] }
+
 pub fn Trace.distance_to_end(self, at: Point) -> F64 {
-  min((at - @first().segment.start()).length(), (at - @last().segment.end()).length())
+  [start, end] = @ends()
+  min((at - start).length(), (at - end).length())
+}
+
+pub fn Trace.distance(self, at: Point) -> F64 {
+  var nearest = F64.infinity()
+  for seam in @seams { nearest = min(nearest, seam.segment.distance(at)) }
+  nearest
 }
 
 // Corners are exact fractions with small denominators, so two that are this close are the same.

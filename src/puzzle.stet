@@ -1,0 +1,116 @@
+// Invents cliffs until one makes a fair question, and works out its key.
+import random
+import ./clues { Clue }
+import ./face { Face, Kind }
+import ./history { Event, Time }
+import ./invent { Level }
+import ./labels { Label }
+import ./order { Fact, Letter }
+import ./traces
+
+// What's printed on a sheet so that it can be made again, such as medium-4711.
+pub data Code { level: Level, seed: u64 }
+
+pub Code is Shown {
+  fn text(self) -> Text { "{@level.name}-{@seed}" }
+}
+
+pub Code is FromText {
+  misfit = "must be a sheet's code, such as medium-4711"
+
+  fn read(text: Str) -> Code? {
+    (level, seed) = text.cut('-')
+    Code { level: try Level.from_name(level.lower_ascii()), seed: try (try seed).to_u64() }
+  }
+}
+
+// This keeps nothing of the history, so a sheet or a key can't tell more than the rock does.
+pub type Puzzle {
+  pub readonly code: Code,
+  pub readonly face: Face,
+  pub readonly labels: List<Label>,
+  pub readonly conclusions: List<Clue>,  // Oldest first.
+}
+  claim every clue in @conclusions { clue.is_plain() }
+
+pub fn Puzzle.new(code: Code) -> Puzzle { search(code).puzzle }
+
+pub fn Puzzle.facts(self) -> List<Fact> { @conclusions.map(clue => clue.fact) }
+
+data Invention { puzzle: Puzzle, events: List<Event>, true_times: List<Time> }
+
+fn search(code: Code) -> Invention {
+  var rng = random.stream(code.seed, Int(code.level))
+  loop {
+    events = invent.history(code.level, edit rng)
+    exposure = face.expose(events, edit rng)
+    (cliff, true_times) = (exposure.face, exposure.true_times)
+    if not (code.level.fewest_events <= cliff.kinds.size <= code.level.most_events) { continue }
+
+    placed = labels.place(cliff)
+    found = clues.read_face(cliff, placed)
+    if flaw(cliff, placed, found) is not none { continue }
+    if found.any(clue => true_times[clue.fact.older] >= true_times[clue.fact.younger]) {
+      panic("the rock was misread")
+    }
+
+    puzzle = Puzzle { code, face: cliff, labels: placed, conclusions: conclude(cliff, found) }
+    return Invention { puzzle, events, true_times }
+  }
+}
+
+fn plain_facts(found: [Clue]) -> List<Fact> {
+  found.filter(clue => clue.is_plain()).map(clue => clue.fact)
+}
+
+// Picks the clues that the key cites.
+fn conclude(cliff: Face, found: [Clue]) -> List<Clue> {
+  claim every clue in result { found.has(clue) and clue.is_plain() }
+
+  facts = order.essential(plain_facts(found))
+  sequence = order.some_order(facts, cliff.letters())
+  found
+    .filter(clue => clue.is_plain() and facts.has(clue.fact))
+    .sorted_by(clue => (place_in(sequence, clue.fact.younger), place_in(sequence, clue.fact.older)))
+}
+
+fn place_in(sequence: [Letter], letter: Letter) -> Size {
+  sequence.find(letter) else panic("clues are about the face's letters")
+}
+
+type Flaw =
+  | no_room_for_label  // Something shows, but too little of it to ask about.
+  | broken_column      // Two layers, erosions or tilts aren't joined by contacts.
+  | faint_evidence     // An order hangs on a contact that only some students would make out.
+  | glancing_cut       // Two lines meet at so slight an angle that it's hard to see which is cut.
+
+fn flaw(cliff: Face, placed: [Label], found: [Clue]) -> Flaw? {
+  for letter, kind in cliff.kinds {
+    if kind is not :tilt(_) and not placed.any(label => label.letter == letter) {
+      return :no_room_for_label
+    }
+  }
+
+  facts = plain_facts(found)
+  column = cliff.letters().filter(letter => not is_steep(cliff.kinds[letter]))
+  if column.any(a => column.any(b => order.is_open(facts, a, b))) { return :broken_column }
+  if found.any(clue => not order.follows(facts, clue.fact.older, clue.fact.younger)) {
+    return :faint_evidence
+  }
+
+  if has_glancing_cut(cliff) { :glancing_cut } else { none }
+}
+
+fn is_steep(kind: Kind) -> Bool { kind is :fault | :dike }
+
+const least_crossing_degrees = 25.0
+
+fn has_glancing_cut(cliff: Face) -> Bool {
+  steep = traces.find(cliff).filter(line => is_steep(cliff.kinds[line.maker]))
+  steep.any(a => steep.any(b => {
+    a.maker != b.maker
+      and (a.first().segment.line.degrees() - b.first().segment.line.degrees()).abs()
+        < least_crossing_degrees
+      and a.ends().any(end => b.distance(end) < 2.0 * labels.radius)
+  }))
+}

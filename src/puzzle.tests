@@ -1,0 +1,96 @@
+import math { tau }
+import ./geometry { Point }
+import ./marking
+import ./model
+
+expect Code.read("hard-12") == Code { level: :hard, seed: 12 }
+expect Code.read("Easy-0") == Code { level: :easy, seed: 0 }
+
+expect Code.read(each("", "hard", "hard-", "hard--1", "steep-1", "easy-18446744073709551616"))
+  is none
+
+fn Puzzle.accepts(self, answer: [Letter]) -> Bool {
+  marking.mark(@face.letters(), @facts(), answer) is :accepted
+}
+
+// The rocks that the model finds on a circle of 6 decimeters around a place.
+fn rocks_around(events: [Event], at: Point) -> Set<Time?> {
+  Set.of(List.filled_by(16, step => {
+    angle = (F64(step) + 0.37) * tau / 16.0
+    model.rock_at(events, at.x + 6.0 * angle.cos(), at.y + 6.0 * angle.sin())
+  }))
+}
+
+test "what happened is accepted, and so is each open pair both ways" (level: Level, seed: u64) {
+  set_time_limit(120s)
+  Invention { puzzle, true_times, .. } = search(Code { level, seed })
+  (letters, facts) = (puzzle.face.letters(), puzzle.facts())
+  expect puzzle.accepts(letters.sorted_by(letter => true_times[letter]))
+
+  for older in letters {
+    for younger in letters {
+      if not order.is_open(facts, older, younger) { continue }
+      answer = order.some_order(facts + [Fact { older, younger }], letters)
+      expect place_in(answer, older) < place_in(answer, younger) and puzzle.accepts(answer)
+    }
+  }
+}
+
+test "an answer that goes against any contact is refused, cited or not" (level: Level, seed: u64) {
+  set_time_limit(120s)
+  puzzle = Puzzle(Code { level, seed })
+  right = order.some_order(puzzle.facts(), puzzle.face.letters())
+  expect puzzle.accepts(right)
+  for clue in clues.read_face(puzzle.face, puzzle.labels) {
+    var wrong = copy right
+    wrong.swap(place_in(right, clue.fact.older), place_in(right, clue.fact.younger))
+    expect not puzzle.accepts(wrong)
+  }
+}
+
+test "the model finds each rock that's asked about, and each cited contact" (
+  level: Level,
+  seed: u64,
+) {
+  set_time_limit(120s)
+  Invention { puzzle, events, true_times } = search(Code { level, seed })
+  rocks = puzzle.face.letters().filter(letter => puzzle.face.kinds[letter] is :layer | :dike)
+  for rock in rocks {
+    expect puzzle.labels.any(label => {
+      label.letter == rock and rocks_around(events, label.at).keys() == [true_times[rock]]
+    })
+  }
+
+  for clue in puzzle.conclusions {
+    around = rocks_around(events, clue.spot.at)
+    expect not around.has(none)
+    for letter in [clue.fact.older, clue.fact.younger] {
+      match puzzle.face.kinds[letter] {
+        :layer | :dike => expect around.has(true_times[letter])
+        :fault | :erosion => expect puzzle.face.seams.any(seam => {
+          seam.surface == letter and seam.segment.distance(clue.spot.at) < 0.001
+        })
+        :tilt(_) => expect around.size == 2
+      }
+    }
+  }
+}
+
+fn flaw_in(events: [Event]) -> Flaw? {
+  var rng = random.new(1)
+  cliff = face.expose(events, edit rng).face
+  placed = labels.place(cliff)
+  flaw(cliff, placed, clues.read_face(cliff, placed))
+}
+
+expect flaw_in([:deposit(100), :deposit(200)]) is none
+expect flaw_in([:deposit(100), :deposit(105), :deposit(200)]) == :no_room_for_label
+expect flaw_in([:deposit(200), model.tilt_by(20)]) == :broken_column
+
+expect flaw_in([:deposit(400), model.dike_from(300, 300), model.dike_from(240, 150)])
+  == :glancing_cut
+
+test "a cliff is passed over if two faults only cross at its very edge" {
+  faults = [model.fault_from(400, 200, 1), model.fault_from(403, -200, 1)]
+  expect flaw_in([:deposit(400), faults[0], faults[1], model.planed_to(300)]) == :faint_evidence
+}
