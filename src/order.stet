@@ -4,7 +4,7 @@
 pub const letter_count = 26
 pub type Letter = Int where 0 <= it < letter_count
 
-pub fn name(letter: Letter) -> Char { Char(u8(letter) + 'A') }
+pub fn name(letter: Letter) -> Text { "{Char(u8(letter) + 'A')}" }
 
 pub data Fact { older: Letter, younger: Letter }
 

@@ -3,7 +3,7 @@ fn fact(older: Letter, younger: Letter) -> Fact { Fact { older, younger } }
 // A is first and D is last, with B and C in between.
 const diamond: List<Fact> = [fact(0, 1), fact(0, 2), fact(0, 3), fact(1, 3), fact(2, 3)]
 
-expect name(0) == 'A' and name(25) == 'Z'
+expect name(0) == "A" and name(25) == "Z"
 expect essential(diamond) == [fact(0, 1), fact(0, 2), fact(1, 3), fact(2, 3)]
 expect essential([]).is_empty()
 expect some_order(diamond, [3, 2, 1, 0]) == [0, 2, 1, 3]

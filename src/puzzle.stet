@@ -6,6 +6,7 @@ import ./history { Event, Time }
 import ./invent { Level }
 import ./labels { Label }
 import ./order { Fact, Letter }
+import ./rocks { Rock }
 import ./traces
 
 // What's printed on a sheet so that it can be made again, such as medium-4711.
@@ -28,6 +29,7 @@ pub Code is FromText {
 pub type Puzzle {
   pub readonly code: Code,
   pub readonly face: Face,
+  pub readonly rocks: Map<Letter, Rock>,
   pub readonly labels: List<Label>,
   pub readonly conclusions: List<Clue>,  // Oldest first.
 }
@@ -45,7 +47,7 @@ fn search(code: Code) -> Invention {
     events = invent.history(code.level, edit rng)
     exposure = face.expose(events, edit rng)
     (cliff, true_times) = (exposure.face, exposure.true_times)
-    if not (code.level.fewest_events <= cliff.kinds.size <= code.level.most_events) { continue }
+    if not suits(code.level, cliff.kinds) { continue }
 
     placed = labels.place(cliff)
     found = clues.read_face(cliff, placed)
@@ -54,9 +56,20 @@ fn search(code: Code) -> Invention {
       panic("the rock was misread")
     }
 
-    puzzle = Puzzle { code, face: cliff, labels: placed, conclusions: conclude(cliff, found) }
+    puzzle = Puzzle {
+      code,
+      face: cliff,
+      rocks: rocks.assign(cliff.kinds, edit rng),
+      labels: placed,
+      conclusions: conclude(cliff, found),
+    }
+
     return Invention { puzzle, events, true_times }
   }
+}
+
+fn suits(level: Level, kinds: [Kind]) -> Bool {
+  level.fewest_events <= kinds.size <= level.most_events and kinds.count(is_steep) == level.cuts
 }
 
 fn plain_facts(found: [Clue]) -> List<Fact> {

@@ -76,6 +76,21 @@ test "the model finds each rock that's asked about, and each cited contact" (
   }
 }
 
+test "each rock has its own pattern, and each tilted layer shows its dip" (
+  level: Level,
+  seed: u64,
+) {
+  set_time_limit(120s)
+  Invention { puzzle, events, true_times } = search(Code { level, seed })
+  expect Set.of(puzzle.rocks.values()).size
+    == puzzle.face.kinds.count(kind => kind is :layer | :dike)
+  for letter, kind in puzzle.face.kinds {
+    if kind is :layer and events[true_times[letter]..].any(event => event is :tilt(_)) {
+      expect puzzle.face.seams.any(seam => seam.touches(letter) and puzzle.face.is_bedding(seam))
+    }
+  }
+}
+
 fn flaw_in(events: [Event]) -> Flaw? {
   var rng = random.new(1)
   cliff = face.expose(events, edit rng).face
