@@ -20,6 +20,7 @@ pub data Clue { fact: Fact, evidence: Evidence, spot: Spot }
 
 // A circle of this radius is about 3 mm across on a printed sheet.
 const least_room = 7.0
+const least_length = 2.0 * least_room
 
 pub fn Clue.is_plain(self) -> Bool { @spot.room >= least_room }
 
@@ -55,11 +56,7 @@ fn View.cuts(self) -> List<Clue> {
         if rock == line.maker { continue }
         var spot = @spot_on(seam, [rock])
 
-        // Between two dikes, a wall has to be seen to carry on past the older one.
-        is_stub = line.is_dike_wall()
-          and @face.kinds[rock] is :dike
-          and line.length() < seam.segment.length() + 2.0 * least_room
-        if is_stub or not @is_named(line) { spot.room = 0.0 }
+        if not @is_named(line) or @might_end_there(rock, seam, line) { spot.room = 0.0 }
 
         if @face.kinds[line.maker] is :erosion and rock == seam.above {
           clues.push(Clue(line.maker, rock, :rests_on, spot))
@@ -73,13 +70,35 @@ fn View.cuts(self) -> List<Clue> {
   clues
 }
 
+// Magma can stop against an older fault or dike. So a dike only counts as cut by a fault if it's
+// seen on both sides, and by another dike if that one's wall carries on past it.
+fn View.might_end_there(self, rock: Letter, seam: Seam, line: Trace) -> Bool {
+  if @face.kinds[rock] is not :dike or @face.kinds[line.maker] is :erosion { return false }
+  if line.is_dike_wall() { return line.length() < seam.segment.length() + least_length }
+  along = @face.seams.filter(each => {
+    each.surface == line.maker and each.segment.length() >= least_length
+  })
+
+  not (along.any(each => each.below == rock) and along.any(each => each.above == rock))
+}
+
+// A fault can branch off an older one, so it too only counts as cut if it's seen on both sides.
+fn View.might_branch(self, line: Trace, through: Trace) -> Bool {
+  if @face.kinds[line.maker] is not :fault or @face.kinds[through.maker] is not :fault {
+    return false
+  }
+
+  pieces = @traces.filter(each => each.maker == line.maker and each.length() >= least_length)
+  pieces.count(piece => piece.ends().any(end => passes_through(through, end))) < 2
+}
+
 fn View.junctions(self) -> List<Clue> {
   var clues = List<Clue>()
   for line in @traces {
     if line.is_dike_wall() { continue }
     for at in line.ends() {
       [through] = @traces.filter(other => passes_through(other, at)) else continue
-      room = if @is_named(line) and @is_named(through) {
+      room = if @is_named(line) and @is_named(through) and not @might_branch(line, through) {
         min(through.distance_to_end(at), @room(at, _ => false))
       } else {
         0.0
