@@ -1,9 +1,8 @@
 // canyon makes geology puzzles: a cliff to read, and a key that cites its contacts.
 import cli
 import io
-import ./picture
 import ./puzzle { Code, Puzzle }
-import ./svg
+import ./sheet
 
 // Makes puzzles that ask for the order of events in a canyon wall.
 type Command =
@@ -13,9 +12,7 @@ Command is cli.Cli
 
 fn run(command: Command) -> u8 {
   match command {
-    :sheet(code) => {
-      io.write_stdout(svg.page("{code}", picture.bottom + 40, [picture.draw(Puzzle(code))]))
-    }
+    :sheet(code) => io.write_stdout(sheet.draw(Puzzle(code)))
   }
 
   0

@@ -125,6 +125,18 @@ fn scales() -> Html {
   "{frame}<g font-size='11'>{marks}</g>"
 }
 
+// A sample of how an event looks, 48 wide and 28 high. It needs the picture on the same page.
+pub fn swatch(letter: Letter, kind: Kind) -> Html {
+  match kind {
+    :layer | :dike => "<rect width='48' height='28' fill='url(#rock-{letter})' stroke='#1d1a17'/>"
+    :fault => stroke("M16 26L32 2", fault_weight)
+    :erosion => {
+      stroke(svg.polyline(List.filled_by(48, x => rippled(svg.point(x, 14)))), erosion_weight)
+    }
+    :tilt(_) => stroke("M2 24H46M2 24L42 4M28 24a26 26 0 0 0-2.7-11.6", 1.4)
+  }
+}
+
 // A rock's letter is in a circle, and any other event's is in a dark square.
 pub fn badge(letter: Letter, kind: Kind) -> Html {
   name: Html = "<text y='5' text-anchor='middle' font-weight='bold'>{order.name(letter)}</text>"

@@ -16,6 +16,20 @@ pub fn moved(to: Point, content: Html) -> Html {
   "<g transform='translate({number(to.x)} {number(to.y)})'>{content}</g>\n"
 }
 
+pub fn text(x: Int, y: Int, words: Str) -> Html { "<text x='{x}' y='{y}'>{words}</text>\n" }
+
+pub fn text_ending_at(x: Int, y: Int, words: Str) -> Html {
+  "<text x='{x}' y='{y}' text-anchor='end'>{words}</text>\n"
+}
+
+pub fn heading(x: Int, y: Int, words: Str) -> Html {
+  "<text x='{x}' y='{y}' font-size='16' font-weight='bold'>{words}</text>\n"
+}
+
+pub fn title(x: Int, y: Int, words: Str) -> Html {
+  "<text x='{x}' y='{y}' font-size='26' font-weight='bold'>{words}</text>\n"
+}
+
 pub const page_width = 900
 
 pub fn page(title: Str, height: Int, content: [Html]) -> Text {
