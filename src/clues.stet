@@ -10,8 +10,8 @@ pub type Evidence =
   | rests_on  // A layer lies on an older layer, or on an erosion surface.
   | cuts  // A fault, a dike or an erosion surface cuts an older rock.
   | stops_at  // An older line ends at a younger one, which carries on.
-  | tipped  // A layer dips just as the one that the tilt is known by does.
-  | bevels  // An erosion surface has tilted layers below it, and ones that dip otherwise above it.
+  | tipped(like: Letter)  // A layer dips just like the one that the tilt is known by.
+  | bevels(below: Letter, above: Letter)  // The dip changes across an erosion surface.
 
 // A place on the picture. `room` is how far one can see around it, before something else intrudes.
 pub data Spot { at: Point, room: F64 }
@@ -124,10 +124,10 @@ fn View.tilts(self) -> List<Clue> {
       if @dip_of(seam.below) != dip { continue }
       spot = @spot_on(seam, [seam.below, seam.above])
       if @face.is_bedding(seam) {
-        clues.push(Clue(seam.above, tilt, :tipped, spot))
+        clues.push(Clue(seam.above, tilt, :tipped(first_tipped), spot))
       } else if seam.surface is some(surface) and @face.kinds[surface] is :erosion {
         if @dip_of(seam.above) is some(above) and above != dip {
-          clues.push(Clue(tilt, surface, :bevels, spot))
+          clues.push(Clue(tilt, surface, :bevels(seam.below, seam.above), spot))
         }
       }
     }

@@ -1,0 +1,99 @@
+// The words of the teacher's key.
+import unicode/wrapping
+import ./clues { Clue }
+import ./geometry { Point }
+import ./order { Letter }
+import ./puzzle { Puzzle }
+
+// A conclusion has a number, which also marks its contact on the key's picture.
+pub data Paragraph { number: Int? = none, words: Text }
+pub data Section { heading: Text, paragraphs: List<Paragraph> }
+
+pub fn sections(made: Puzzle) -> List<Section> {
+  sequence = order.some_order(made.facts(), made.face.letters())
+  conclusions = List.filled_by(made.conclusions.size, at => conclusion(made, at))
+  [
+    Section {
+      heading: "One right answer, oldest first",
+      paragraphs: [
+        Paragraph { words: sequence.map(order.name).join(" ") },
+        Paragraph { words: "Any order that keeps all of the numbered conclusions is right." },
+      ],
+    },
+    Section { heading: "Either order is right", paragraphs: open_pairs(made, sequence) },
+    Section { heading: "What the contacts show", paragraphs: conclusions },
+  ]
+}
+
+fn open_pairs(made: Puzzle, sequence: [Letter]) -> List<Paragraph> {
+  facts = made.facts()
+  var paragraphs = List<Paragraph>()
+  for at, event in sequence {
+    others = sequence[at + 1..].filter(other => order.is_open(facts, event, other))
+    if others.is_empty() { continue }
+    list = others.map(other => noun(made, other)).join(", ")
+    paragraphs.push(Paragraph {
+      words: sentence("{noun(made, event)} may come before or after: {list}"),
+    })
+  }
+
+  if paragraphs.is_empty() {
+    [Paragraph { words: "None: the rock settles every pair." }]
+  } else {
+    paragraphs
+  }
+}
+
+fn conclusion(made: Puzzle, at: Size) -> Paragraph {
+  clue = made.conclusions[at]
+  (older, younger) = (order.name(clue.fact.older), order.name(clue.fact.younger))
+  reason = sentence("{contact(made, clue)} ({position(clue.spot.at)})")
+  Paragraph { number: at + 1, words: "{older} before {younger}. {reason}" }
+}
+
+fn contact(made: Puzzle, clue: Clue) -> Text {
+  (older, younger) = (noun(made, clue.fact.older), noun(made, clue.fact.younger))
+  match clue.evidence {
+    :rests_on => "{younger} rests on {older}"
+    :cuts => "{younger} cuts {older}"
+    :stops_at => "{older} is cut off by {younger}"
+    :tipped(like) if like == clue.fact.older => "the base of {older} is no longer level"
+    :tipped(like) => "the base of {older} dips just as {noun(made, like)} does"
+    :bevels(below, above) =>
+      "{younger} cuts tilted {noun(made, below)}, and {noun(made, above)} above it lacks that dip"
+  }
+}
+
+fn noun(made: Puzzle, letter: Letter) -> Text {
+  kind: Text = match made.face.kinds[letter] {
+    :layer => made.rocks[letter].title.lower_ascii()
+    :dike => "dike"
+    :fault => "fault"
+    :erosion => "erosion surface"
+    :tilt(_) => "tilting"
+  }
+
+  "{kind} {order.name(letter)}"
+}
+
+fn position(at: Point) -> Text {
+  "{(at.x / 10.0).to_fixed(0)} m across, {(at.y / 10.0).to_fixed(0)} m up"
+}
+
+fn sentence(words: Str) -> Text { "{words[..1].upper_ascii()}{words[1..]}." }
+
+pub fn text(made: Puzzle) -> Text {
+  var output = "Key to cliff {made.code}\n"
+  for section in sections(made) {
+    output += "\n{section.heading}\n"
+    for paragraph in section.paragraphs { output += paragraph.indented() }
+  }
+
+  output
+}
+
+fn Paragraph.indented(self) -> Text {
+  margin: Text = if @number is some(number) { "{number}. ".pad_start(6) } else { "  " }
+  rows = wrapping.at_spaces(@words, F64(100 - margin.size), word => F64(word.size))
+  margin + rows.join("\n" + " ".repeat(margin.size)) + "\n"
+}

@@ -1,0 +1,37 @@
+import ./puzzle { Code }
+
+// This was checked by eye against its picture. If it changes, codes on printed sheets have changed
+// their meaning.
+test "the key to easy-1" {
+  expect text(Puzzle(Code { level: :easy, seed: 1 })) == """
+    Key to cliff easy-1
+
+    One right answer, oldest first
+      D C G A F H B I E
+      Any order that keeps all of the numbered conclusions is right.
+
+    Either order is right
+      Gypsum A may come before or after: dike F.
+      Dike F may come before or after: tilting H.
+
+    What the contacts show
+       1. D before C. Chalk C rests on dolostone D (62 m across, 3 m up).
+       2. C before G. Sandstone G rests on chalk C (40 m across, 11 m up).
+       3. G before A. Gypsum A rests on sandstone G (10 m across, 21 m up).
+       4. G before F. Dike F cuts sandstone G (63 m across, 22 m up).
+       5. A before H. The base of gypsum A is no longer level (10 m across, 21 m up).
+       6. F before B. Erosion surface B cuts dike F (63 m across, 25 m up).
+       7. H before B. Erosion surface B cuts tilted sandstone G, and breccia I above it lacks that dip
+          (37 m across, 27 m up).
+       8. B before I. Breccia I rests on erosion surface B (37 m across, 27 m up).
+       9. I before E. Shale E rests on breccia I (24 m across, 38 m up).
+
+    """
+}
+
+test "a key cites faults that are cut off, and layers that dip alike" {
+  key = text(Puzzle(Code { level: :hard, seed: 2 }))
+  expect key.contains("F before P. Fault F is cut off by erosion surface P (56 m across, 34 m up).")
+  expect key.contains("N before O. The base of mudstone N dips just as rock salt I does")
+  expect key.contains("Fault F may come before or after: tilting D, dike L.")
+}
