@@ -2,6 +2,7 @@
 import unicode/wrapping
 import ./clues { Clue }
 import ./geometry { Point }
+import ./marking { Verdict }
 import ./order { Letter }
 import ./puzzle { Puzzle }
 
@@ -90,6 +91,23 @@ pub fn text(made: Puzzle) -> Text {
   }
 
   output
+}
+
+pub fn explain(made: Puzzle, verdict: Verdict) -> Text {
+  match verdict {
+    :accepted => "Accepted.\n"
+    :unknown(letter) => "Not accepted: this cliff has no {order.name(letter)}.\n"
+    :missing(letter) => "Not accepted: {noun(made, letter)} is left out.\n"
+    :repeated(letter) => "Not accepted: {noun(made, letter)} is listed more than once.\n"
+    :contradicts(facts) => {
+      var output = "Not accepted. It goes against:\n"
+      for at, clue in made.conclusions {
+        if facts.has(clue.fact) { output += conclusion(made, at).indented() }
+      }
+
+      output
+    }
+  }
 }
 
 fn Paragraph.indented(self) -> Text {

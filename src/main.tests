@@ -1,5 +1,5 @@
 // These tests run the real main on a simulated machine.
-import server/scenarios { run_command }
+import server/scenarios { CommandResult, run_command }
 
 fn with_tool(scene: fn()) { scenarios.run(main, autostart: false, scene) }
 
@@ -16,5 +16,34 @@ test "a code that isn't one is refused" with scenarios {
   with_tool(() => {
     refused = run_command("sheet steep-1")
     expect refused.exit_code == 2 and refused.stderr.contains("such as medium-4711")
+  })
+}
+
+test "dike F of easy-1 is accepted wherever the rock allows it" with scenarios {
+  with_tool(() => {
+    for answer in ["D C G F A H B I E", "dcgafhbie", "D,C,G,A,H,F,B,I,E"] {
+      expect run_command("mark easy-1 {answer}") == CommandResult { stdout: "Accepted.\n" }
+    }
+  })
+}
+
+fn refusal(answer: Str) -> Text {
+  result = run_command("mark easy-1 {answer}")
+  expect result.exit_code == 1
+  result.stdout
+}
+
+test "a wrong answer is told why" with scenarios {
+  with_tool(() => {
+    expect refusal("DCFGAHBIE") == """
+      Not accepted. It goes against:
+         4. G before F. Dike F cuts sandstone G (63 m across, 22 m up).
+
+      """
+    expect refusal("DCGAHBIE") == "Not accepted: dike F is left out.\n"
+    expect refusal("DCGAFHBIEE") == "Not accepted: shale E is listed more than once.\n"
+    expect refusal("DCGAFHBIEJ") == "Not accepted: this cliff has no J.\n"
+    expect run_command("mark easy-1 123").exit_code == 2
+    expect run_command("mark easy-1").exit_code == 2
   })
 }

@@ -5,6 +5,7 @@ import ./face { Face, Kind }
 import ./history { Event, Time }
 import ./invent { Level }
 import ./labels { Label }
+import ./marking { Verdict }
 import ./order { Fact, Letter }
 import ./rocks { Rock }
 import ./traces
@@ -38,6 +39,10 @@ pub type Puzzle {
 pub fn Puzzle.new(code: Code) -> Puzzle { search(code).puzzle }
 
 pub fn Puzzle.facts(self) -> List<Fact> { @conclusions.map(clue => clue.fact) }
+
+pub fn Puzzle.mark(self, answer: [Letter]) -> Verdict {
+  marking.mark(@face.letters(), @facts(), answer)
+}
 
 data Invention { puzzle: Puzzle, events: List<Event>, true_times: List<Time> }
 

@@ -1,6 +1,5 @@
 import math { tau }
 import ./geometry { Point }
-import ./marking
 import ./model
 
 expect Code.read("hard-12") == Code { level: :hard, seed: 12 }
@@ -9,9 +8,7 @@ expect Code.read("Easy-0") == Code { level: :easy, seed: 0 }
 expect Code.read(each("", "hard", "hard-", "hard--1", "steep-1", "easy-18446744073709551616"))
   is none
 
-fn Puzzle.accepts(self, answer: [Letter]) -> Bool {
-  marking.mark(@face.letters(), @facts(), answer) is :accepted
-}
+fn Puzzle.accepts(self, answer: [Letter]) -> Bool { @mark(answer) is :accepted }
 
 // The rocks that the model finds on a circle of 6 decimeters around a place.
 fn rocks_around(events: [Event], at: Point) -> Set<Time?> {
