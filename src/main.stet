@@ -1,20 +1,38 @@
 // canyon makes geology puzzles: a cliff to read, and a key that cites its contacts.
 import cli
 import io
+import ./invent { Level }
 import ./key
+import ./key_page
 import ./marking
 import ./puzzle { Code, Puzzle }
 import ./sheet
 
 // Makes puzzles that ask for the order of events in a canyon wall.
 type Command =
+  | new(folder: cli.File, New)        // save a sheet and its key in a folder, as SVG
   | sheet(code: Code)                 // print the student's sheet, as SVG
   | key(code: Code)                   // print the key, as text
   | mark(code: Code, letters: Words)  // mark an answer, given oldest first
 
 type Words = List<Text> where it.size > 0
 
+data New {
+  level: Level = :medium,  // how much has happened to the cliff
+  seed: u64?,              // make this cliff, in place of a random one
+}
+
 Command is cli.Cli
+New is cli.Cli { level as "--level" }
+
+fn save_new(folder: Path, options: New) {
+  code = Code { level: options.level, seed: options.seed else u64(Random.below(1_000_000)) }
+  made = Puzzle(code)
+  io.make_folders(folder)
+  io.save("{folder}/{code.text()}.svg", sheet.draw(made))
+  io.save("{folder}/{code.text()}-key.svg", key_page.draw(made))
+  io.write_stdout("Saved {code}.svg and {code}-key.svg\n")
+}
 
 fn mark(code: Code, letters: Str) -> u8 {
   answer = marking.parse(letters)
@@ -27,6 +45,7 @@ fn mark(code: Code, letters: Str) -> u8 {
 
 fn run(command: Command) -> u8 {
   match command {
+    :new(folder, options) => save_new(folder.path(), options)
     :sheet(code) => io.write_stdout(sheet.draw(Puzzle(code)))
     :key(code) => io.write_stdout(key.text(Puzzle(code)))
     :mark(code, letters) => return mark(code, letters.join(" "))

@@ -1,5 +1,5 @@
 // These tests run the real main on a simulated machine.
-import server/scenarios { CommandResult, run_command }
+import server/scenarios { CommandResult, read_file, run_command, write_file }
 
 fn with_tool(scene: fn()) { scenarios.run(main, autostart: false, scene) }
 
@@ -45,5 +45,29 @@ test "a wrong answer is told why" with scenarios {
     expect refusal("DCGAFHBIEJ") == "Not accepted: this cliff has no J.\n"
     expect run_command("mark easy-1 123").exit_code == 2
     expect run_command("mark easy-1").exit_code == 2
+  })
+}
+
+test "new saves a sheet and its key" with scenarios {
+  with_tool(() => {
+    expect run_command("new exam --level easy --seed 1")
+      == CommandResult { stdout: "Saved easy-1.svg and easy-1-key.svg\n" }
+    expect read_file("exam/easy-1.svg") == run_command("sheet easy-1").stdout
+    expect read_file("exam/easy-1-key.svg") is some(page) and page.contains("Dike F cuts sandstone")
+  })
+}
+
+test "with no seed, each cliff is a new one" with scenarios {
+  with_tool(() => {
+    first = run_command("new exam").stdout
+    expect first.starts_with("Saved medium-") and run_command("new exam").stdout != first
+  })
+}
+
+test "a folder that can't be made is reported" with scenarios {
+  with_tool(() => {
+    write_file("exam", "")
+    failed = run_command("new exam --level easy")
+    expect failed.exit_code == 3 and failed.stdout == "" and failed.stderr.contains("exam")
   })
 }

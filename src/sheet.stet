@@ -6,9 +6,6 @@ import ./picture { left }
 import ./puzzle { Puzzle }
 import ./svg
 
-// With the page's width, this has the shape of letter paper.
-const page_height = 1164
-
 // The key assumes these, and nothing else.
 const ground_rules: List<Text> = [
   "Layers settle level, each on top of what was there. None here has been turned upside down.",
@@ -49,7 +46,7 @@ pub fn draw(made: Puzzle) -> Text {
     ),
     svg.moved(svg.point(left, y + 40), answer_boxes(count)),
   ]
-  svg.page("Read the Canyon Wall: cliff {made.code}", page_height, parts)
+  svg.page("Read the Canyon Wall: cliff {made.code}", svg.letter_height, parts)
 }
 
 fn legend_entry(made: Puzzle, letter: Letter) -> Html {

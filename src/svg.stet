@@ -31,6 +31,7 @@ pub fn title(x: Int, y: Int, words: Str) -> Html {
 }
 
 pub const page_width = 900
+pub const letter_height = 1164  // This gives a page the shape of letter paper.
 
 pub fn page(title: Str, height: Int, content: [Html]) -> Text {
   document: Html = """
