@@ -1,6 +1,18 @@
 #!/bin/sh
-# Runs the built program, $PROGRAM, in an empty folder.
+# Runs the built program, $PROGRAM, in an empty folder, on the largest seed.
 set -e
 
-"$PROGRAM" sheet hard-18446744073709551615 > sheet.svg
-grep -q '</svg>' sheet.svg
+code=hard-18446744073709551615
+"$PROGRAM" new exams/spring --level hard --seed "${code#hard-}"
+"$PROGRAM" sheet $code | cmp - exams/spring/$code.svg
+grep -q '</svg>' exams/spring/$code-key.svg
+
+# The key's own answer is accepted, and the same answer backward is refused.
+answer=$("$PROGRAM" key $code | sed -n 4p)
+"$PROGRAM" mark $code "$answer"
+backward=
+for letter in $answer; do backward="$letter $backward"; done
+status=0
+"$PROGRAM" mark $code "$backward" > verdict || status=$?
+test $status = 1
+grep -q 'It goes against' verdict
