@@ -6,7 +6,7 @@ import ./history { Event, Time }
 import ./invent { Level }
 import ./labels { Label }
 import ./marking { Verdict }
-import ./order { Fact, Letter }
+import ./order { Fact, Letter, Past, fits }
 import ./rocks { Rock }
 import ./traces
 
@@ -83,13 +83,32 @@ fn plain_facts(found: [Clue]) -> List<Fact> {
 
 // Picks the clues that the key cites.
 fn conclude(cliff: Face, found: [Clue]) -> List<Clue> {
-  claim every clue in result { found.has(clue) and clue.is_plain() }
+  claim every clue in result {
+    clue.is_plain() and any each in found { identical(each, clue) }
+  }
+
+  // Citing fewer clues neither adds an order nor loses one.
+  claim every past: Past {
+    fits(past, result.map(clue => clue.fact)) == fits(past, plain_facts(found))
+  }
 
   facts = order.essential(plain_facts(found))
   sequence = order.some_order(facts, cliff.letters())
-  found
-    .filter(clue => clue.is_plain() and facts.has(clue.fact))
-    .sorted_by(clue => (place_in(sequence, clue.fact.younger), place_in(sequence, clue.fact.older)))
+  var cited = found.filter(clue => clue.is_plain() and facts.has(clue.fact))
+  prove every fact in facts {
+    any clue in cited { clue.fact == fact }
+  }
+
+  cited.sort_by(clue => {
+    (place_in(sequence, clue.fact.younger), place_in(sequence, clue.fact.older))
+  })
+
+  prove every fact in facts { cited.map(clue => clue.fact).has(fact) }
+  prove every past: Past {
+    if fits(past, cited.map(clue => clue.fact)) { fits(past, facts) }
+  }
+
+  cited
 }
 
 fn place_in(sequence: [Letter], letter: Letter) -> Size {
