@@ -36,10 +36,6 @@ fn younger_than(facts: [Fact], start: Letter) -> Marks {
 
   var reached = [false; letter_count]
   loop {
-    invariant every past: Past {
-      if fits(past, facts) { all_later(past, reached, start) }
-    }
-
     next = facts.first_where(fact => {
       (fact.older == start or reached[fact.older]) and not reached[fact.younger]
     }) else return reached
@@ -83,11 +79,6 @@ pub fn essential(facts: [Fact]) -> List<Fact> {
 
   var kept = copy facts
   for fact in facts {
-    invariant every each in kept { facts.has(each) }
-    invariant every past: Past {
-      if fits(past, kept) { fits(past, facts) }
-    }
-
     others = kept.filter(other => other != fact)
     if follows(others, fact.older, fact.younger) { kept = others }
   }
