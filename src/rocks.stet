@@ -18,7 +18,7 @@ pub table Rock   | title: Str       | is_igneous: Bool | color: Str | strokes: S
   conglomerate   | "Conglomerate"   | false            | "#e5b96f"  | pebbles
   breccia        | "Breccia"        | false            | "#cdb08a"  | "M2 9l4-7l5 5zM13 15l9-1l-5 8zM18 6h0M6 18h0"
   rock_salt      | "Rock salt"      | false            | "#f5dcdc"  | "M3 3h5v5h-5zM15 15h5v5h-5z"
-  gypsum         | "Gypsum"         | false            | "#e4e4e4"  | "M0 0l24 24M12 0l12 12M0 12l12 12"
+  gypsum         | "Gypsum"         | false            | "#e4e4e4"  | "M0 0l24 24M24 0l-24 24M12 0l12 12l-12 12l-12-12z"
   chert          | "Chert"          | false            | "#acd0c6"  | "M1 6q5-4 10 0q-5 4-10 0M13 18q5-4 10 0q-5 4-10 0"
   basalt         | "Basalt"         | true             | "#868b96"  | "M3 3l3 6l3-6M15 6l3 6l3-6M8 16l3 6l3-6"
   granite        | "Granite"        | true             | "#d9777c"  | "M3 5h6m-3-3v6M15 10h6m-3-3v6M7 18h6m-3-3v6"
