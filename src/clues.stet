@@ -70,15 +70,14 @@ fn View.cuts(self) -> List<Clue> {
   clues
 }
 
-// Magma can stop against an older fault or dike. So a dike only counts as cut by a fault if it's
-// seen on both sides, and by another dike if that one's wall carries on past it.
+// Magma can stop against an older fault or dike. So a dike only counts as cut by one if it's seen
+// on both sides, and a wall that cuts it has to be seen to carry on past it.
 fn View.might_end_there(self, rock: Letter, seam: Seam, line: Trace) -> Bool {
   if @face.kinds[rock] is not :dike or @face.kinds[line.maker] is :erosion { return false }
-  if line.is_dike_wall() { return line.length() < seam.segment.length() + least_length }
-  along = @face.seams.filter(each => {
-    each.surface == line.maker and each.segment.length() >= least_length
-  })
-
+  if line.is_dike_wall() and line.length() < seam.segment.length() + least_length { return true }
+  along = @traces
+    .filter(each => each.maker == line.maker)
+    .flat_map(each => each.seams.filter(part => part.segment.length() >= least_length))
   not (along.any(each => each.below == rock) and along.any(each => each.above == rock))
 }
 

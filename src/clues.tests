@@ -34,6 +34,10 @@ test "a cut that ends at a fault isn't ordered unless its other half shows" {
   expect reading([:deposit(600), first, fault_from(560, -200, -30), planed_to(300)]) == "0<1 0<2"
 }
 
+test "nor is a dike that ends against another dike" {
+  expect reading([:deposit(280), dike_from(300, 200), dike_from(550, -200)]) == "0<1 0<2"
+}
+
 test "a cut that ends at an erosion surface is older than it, and one that crosses is younger" {
   cut = each(dike_from(300, 200), fault_from(300, 200, 15))
   expect reading([:deposit(300), cut, planed_to(200), :deposit(400)]) == "0<1 1<2 2<3"
