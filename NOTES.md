@@ -16,3 +16,21 @@
 4. Each conclusion in the key cites a contact that I can find on the picture.
 5. What really happened is always accepted, and an answer that contradicts a contact never is.
 6. The code on a sheet always brings back that same cliff and its key.
+
+## Other rules
+- Letters and kinds of rock are dealt at random, and say nothing about age.
+- A contact is plain if it has 0.7 m of clear picture around it (a circle about 3 mm across in
+  print), and the rocks and lines that it orders carry their letters.
+- A dike or a fault only counts as cut by a fault if it shows on both sides of it. The same goes for
+  a dike that's cut by a dike.
+- The layers, erosion surfaces and tilts of a puzzle always have just one order. Only faults and
+  dikes can have a choice of places.
+- A tilt has no letter on the picture. The legend names it by a layer that it was the first to tip.
+- Faults and dikes that meet do so at 25° or more.
+- The key leaves out a conclusion that follows from its others. Its sample answer needn't be what
+  really happened, which is never shown.
+- Each either-order pair can go both ways, but an answer still has to keep every conclusion.
+- An answer's letters may be in either case, with spaces, tabs, commas, semicolons or dashes between.
+- `new` makes its folder, replaces the files of the same code, and picks a random seed below a
+  million, so that it's short to type. Anyone with the program and a sheet's code can get its key.
+- A change to how cliffs are invented, labeled or judged changes what old codes mean.
