@@ -44,6 +44,7 @@ These take the contacts that were read from the face as given.
 - Finding and measuring the contacts, and that a layer which has eroded away gets no letter.
 - The drawing, and the key's words, with its sample answer and its list of either-order pairs. A
   script checks the key's conclusions against the shapes in the saved SVG.
+- Reading an answer's letters, and that the commands pass the right cliff to the proved parts.
 - That a fair cliff is always found, and that a code always gives the same one.
 
 ## The code
