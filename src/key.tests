@@ -35,3 +35,29 @@ test "a key cites faults that are cut off, and layers that dip alike" {
   expect key.contains("N before O. The base of mudstone N dips just as rock salt I does")
   expect key.contains("Fault F may come before or after: tilting D, dike L.")
 }
+
+test "the key to easy-112 dates its fault by a step across the side canyon" {
+  expect text(Puzzle(Code { level: :easy, seed: 112 })) == """
+    Key to cliff easy-112
+
+    One right answer, oldest first
+      A B E G D I H C F
+      Any order that keeps all of the numbered conclusions is right.
+
+    Either order is right
+      None: the rock settles every pair.
+
+    What the contacts show
+       1. A before B. Dolostone B rests on chalk A (12 m across, 7 m up).
+       2. B before E. Sandstone E rests on dolostone B (68 m across, 13 m up).
+       3. E before G. Breccia G rests on sandstone E (72 m across, 27 m up).
+       4. G before D. The base of breccia G dips just as chalk A does (72 m across, 27 m up).
+       5. D before I. Erosion surface I cuts tilted sandstone E, and shale H above it lacks that dip (19
+          m across, 30 m up).
+       6. I before H. Shale H rests on erosion surface I (19 m across, 30 m up).
+       7. H before C. Dune sandstone C rests on shale H (19 m across, 38 m up).
+       8. C before F. The base of dune sandstone C is stepped across fault F (38 m up on the left, 41 m
+          up on the right).
+
+    """
+}

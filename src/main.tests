@@ -27,24 +27,64 @@ test "dike F of easy-1 is accepted wherever the rock allows it" with scenarios {
   })
 }
 
-fn refusal(answer: Str) -> Text {
-  result = run_command("mark easy-1 {answer}")
+fn refusal(code: Str, answer: Str) -> Text {
+  result = run_command("mark {code} {answer}")
   expect result.exit_code == 1
   result.stdout
 }
 
 test "a wrong answer is told why" with scenarios {
   with_tool(() => {
-    expect refusal("DCFGAHBIE") == """
+    expect refusal("easy-1", "DCFGAHBIE") == """
       Not accepted. It goes against:
          4. G before F. Dike F cuts sandstone G (63 m across, 22 m up).
 
       """
-    expect refusal("DCGAHBIE") == "Not accepted: dike F is left out.\n"
-    expect refusal("DCGAFHBIEE") == "Not accepted: shale E is listed more than once.\n"
-    expect refusal("DCGAFHBIEJ") == "Not accepted: this cliff has no J.\n"
+    expect refusal("easy-1", "DCGAHBIE") == "Not accepted: dike F is left out.\n"
+    expect refusal("easy-1", "DCGAFHBIEE") == "Not accepted: shale E is listed more than once.\n"
+    expect refusal("easy-1", "DCGAFHBIEJ") == "Not accepted: this cliff has no J.\n"
     expect run_command("mark easy-1 123").exit_code == 2
     expect run_command("mark easy-1").exit_code == 2
+  })
+}
+
+test "a fault can't come before a layer that's stepped across its path" with scenarios {
+  with_tool(() => {
+    expect refusal("easy-112", "ABEGDIHFC") == """
+      Not accepted. It goes against:
+         8. C before F. The base of dune sandstone C is stepped across fault F (38 m up on the left, 41 m
+            up on the right).
+
+      """
+    expect refusal("medium-579", "KBACGEJFIMDLH") == """
+      Not accepted. It goes against:
+        13. H before D. The base of shale H is stepped across fault D (43 m up on the left, 40 m up on the
+            right).
+
+      """
+    expect refusal("hard-305", "DROCGKMBNAPEFQHJIL") == """
+      Not accepted. It goes against:
+        20. L before I. The base of conglomerate L is stepped across fault I (40 m up on the left, 38 m up
+            on the right).
+
+      """
+    expect run_command("mark hard-305 DROKGCMBNAPEQFHJLI")
+      == CommandResult { stdout: "Accepted.\n" }
+
+    // The step across the path of fault A is the work of fault I.
+    expect run_command("mark medium-77 BLJFGAHCDEMKI") == CommandResult { stdout: "Accepted.\n" }
+  })
+}
+
+test "a fault can't come after a layer that crosses its path unbroken" with scenarios {
+  with_tool(() => {
+    expect refusal("medium-132", "KJCGDBFEAHI") == """
+      Not accepted. It goes against:
+         7. H before F. The top of dolostone F runs unbroken across the path of fault H (45 m across, 30 m
+            up).
+
+      """
+    expect run_command("mark medium-132 KJCHGDBFEAI") == CommandResult { stdout: "Accepted.\n" }
   })
 }
 
