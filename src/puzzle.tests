@@ -1,5 +1,6 @@
 import math { tau }
-import ./geometry { Point }
+import ./face { Seam }
+import ./geometry { Line, Point }
 import ./model
 
 expect Code.read("hard-12") == Code { level: :hard, seed: 12 }
@@ -43,6 +44,76 @@ test "an answer that goes against any contact is refused, cited or not" (level: 
     wrong.swap(place_in(right, clue.fact.older), place_in(right, clue.fact.younger))
     expect not puzzle.accepts(wrong)
   }
+}
+
+data Sighting { seam: Seam, at: Point }
+
+// Walks along each contact between two layers, and returns each pair of clear places between which
+// it's seen either to jump out of line or to carry straight on. Each has a little more room than a
+// ring needs, so that what's between two neighbors has enough too.
+fn strides(puzzle: Puzzle) -> List<(Sighting, Sighting)> {
+  var latest = Map<(Letter, Letter), Sighting>(), pairs = List<(Sighting, Sighting)>()
+  for seam in puzzle.face.seams.filter(each => puzzle.face.is_bedding(each)) {
+    for at in seam.segment.places(1.5) {
+      room = min(puzzle.face.room(at, other => other != seam), labels.clearance(puzzle.labels, at))
+      if room < 8.0 { continue }
+      if latest.get((seam.below, seam.above)) is some(last) {
+        if last.seam.segment.line != seam.segment.line or (at - last.at).length() < 2.0 {
+          pairs.push((last, Sighting { seam, at }))
+        }
+      }
+
+      latest[(seam.below, seam.above)] = Sighting { seam, at }
+    }
+  }
+
+  pairs
+}
+
+fn divides(line: Line, places: [Point]) -> Bool {
+  0 < places.count(at => at.y > line.point(at.x).y) < places.size
+}
+
+// Wherever a contact is seen across a fault's line, and no other fault interferes, the key has to
+// give the fault and both layers their true order.
+fn expect_faults_dated(code: Code) {
+  Invention { puzzle, true_times, .. } = search(code)
+  (cliff, facts, pairs) = (puzzle.face, puzzle.facts(), strides(puzzle))
+  for label in puzzle.labels {
+    fault = label.letter
+    if cliff.kinds[fault] is not :fault { continue }
+    lettered = cliff.seams.first_where(seam => {
+      seam.surface == fault and seam.segment.distance(label.at) < 0.001
+    }) else panic("a letter is on its fault")
+
+    for (from, to) in pairs {
+      if not divides(lettered.segment.line, [from.at, to.at]) { continue }
+      is_in_doubt = cliff.seams.any(seam => {
+        other = seam.surface else return false
+        other != fault
+          and cliff.kinds[other] is :fault
+          and divides(seam.segment.line, [label.at, from.at, to.at])
+          and not [fault, from.seam.below].all(later => order.follows(facts, other, later))
+      })
+
+      if is_in_doubt { continue }
+      for layer in [from.seam.below, from.seam.above] {
+        expect order.follows(facts, layer, fault) == (true_times[layer] < true_times[fault])
+        expect order.follows(facts, fault, layer) == (true_times[fault] < true_times[layer])
+      }
+    }
+  }
+}
+
+test "no fault is left open that the layers date" (level: Level, seed: u64) {
+  set_time_limit(120s)
+  expect_faults_dated(Code { level, seed })
+}
+
+// Most faults touch every layer that dates them, so a few drawn cliffs can miss the other kind.
+test "nor is one on any of the first cliffs" {
+  set_time_limit(120s)
+  expect_faults_dated(Code { level: each(Level.all), seed: u64(each(0..40)) })
 }
 
 test "the model finds each rock that's asked about, and each cited contact" (
