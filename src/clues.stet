@@ -12,17 +12,25 @@ pub type Evidence =
   | stops_at  // An older line ends at a younger one, which carries on.
   | tipped(like: Letter)  // A layer dips just like the one that the tilt is known by.
   | bevels(below: Letter, above: Letter)  // The dip changes across an erosion surface.
+  | stepped(right: Spot)  // A layer's base is out of line across a fault's path.
 
 // A place on the picture. `room` is how far one can see around it, before something else intrudes.
 pub data Spot { at: Point, room: F64 }
 
+// A step is seen in two places, and its `spot` is the one on the left.
 pub data Clue { fact: Fact, evidence: Evidence, spot: Spot }
 
 // A circle of this radius is about 3 mm across on a printed sheet.
 const least_room = 7.0
 const least_length = 2.0 * least_room
 
-pub fn Clue.is_plain(self) -> Bool { @spot.room >= least_room }
+fn Spot.is_plain(self) -> Bool { @room >= least_room }
+
+pub fn Clue.spots(self) -> List<Spot> {
+  if @evidence is :stepped(right) { [@spot, right] } else { [@spot] }
+}
+
+pub fn Clue.is_plain(self) -> Bool { @spots().all(spot => spot.is_plain()) }
 
 // Returns the best clue for each fact that a contact shows, however faintly.
 pub fn read_face(face: Face, placed: [Label]) -> List<Clue> {
@@ -34,6 +42,20 @@ pub fn read_face(face: Face, placed: [Label]) -> List<Clue> {
   }
 
   best.values()
+}
+
+// Dates faults by their paths, which are their lines carried straight on upward from where they
+// end. Returns only plain clues that add an order to what's `known`.
+pub fn read_paths(face: Face, placed: [Label], known: [Fact]) -> List<Clue> {
+  view = View { face, labels: placed, traces: traces.find(face) }
+  var found = List<Clue>()
+
+  // Dating one fault can rule it out as a cause of what's seen at another, so look again each time.
+  loop {
+    facts = known + found.map(clue => clue.fact)
+    next = view.steps(facts).first() else return found
+    found.push(next)
+  }
 }
 
 type View { face: read Face, labels: [Label], traces: List<Trace> }
@@ -144,14 +166,88 @@ fn View.dip_of(self, layer: Letter) -> Int? {
   seam.segment.line.slope
 }
 
+fn View.faults(self) -> List<Trace> { @traces.filter(line => @face.kinds[line.maker] is :fault) }
+
+// How far a place is to the right of a fault's line, however far that has to be carried on.
+fn right_of(fault: Trace, at: Point) -> F64 { at.x - fault.first().segment.line.x_at(at.y) }
+
+// A line that only touches one of the places counts.
+fn comes_between(fault: Trace, a: Point, b: Point) -> Bool {
+  (first, second) = (right_of(fault, a), right_of(fault, b))
+  min(first, second) < touching and max(first, second) > -touching
+}
+
+// The steps across the narrowest gaps come first, since they're the easiest to see.
+fn View.steps(self, known: [Fact]) -> List<Clue> {
+  var clues = List<Clue>()
+  for (left, right) in @out_of_line() {
+    (layer, from, to) = (left.above, left.segment.end(), right.segment.start())
+
+    // A fault that's older than the layer can't have shifted it.
+    suspects = @faults().filter(fault => {
+      comes_between(fault, from, to) and not order.follows(known, fault.maker, layer)
+    })
+
+    fault = suspects.first_where(each => {
+      @is_named(each) and right_of(each, from) < touching and right_of(each, to) > -touching
+    }) else continue
+
+    if suspects.any(other => other.maker != fault.maker) { continue }
+    if order.follows(known, layer, fault.maker) { continue }
+    (on_left, on_right) = @spots_across(left, right) else continue
+    clues.push(Clue(layer, fault.maker, :stepped(on_right), on_left))
+  }
+
+  clues
+}
+
+// Returns each pair of pieces of one contact that aren't in line, both ways around.
+fn View.out_of_line(self) -> List<(Seam, Seam)> {
+  pieces = @face.seams.filter(seam => @face.is_bedding(seam))
+  var pairs = List<(Seam, Seam)>()
+  for a in pieces {
+    for b in pieces {
+      if a.below == b.below and a.above == b.above and a.segment.line != b.segment.line {
+        pairs.push((a, b))
+      }
+    }
+  }
+
+  pairs.sorted_by(((a, b)) => (b.segment.start() - a.segment.end()).length())
+}
+
+// Picks a plain spot on each side of a step. A dip can bring the best two to the same height, which
+// would read as no step at all, so it prefers a pair that differ in whole meters.
+fn View.spots_across(self, left: Seam, right: Seam) -> (Spot, Spot)? {
+  lefts = @plain_spots(left, left.segment.end())
+  rights = @plain_spots(right, right.segment.start())
+  for a in lefts {
+    for b in rights {
+      if (a.at.y / 10.0).round() != (b.at.y / 10.0).round() { return (a, b) }
+    }
+  }
+
+  (try lefts.first(), try rights.first())
+}
+
+// The best come first: those with ample room, and of them the closest to `end`. A piece with no
+// letter may have just a short clear stretch, so this looks every centimeter.
+fn View.plain_spots(self, seam: Seam, end: Point) -> List<Spot> {
+  seam.segment.places(0.1)
+    .map(at => @spot_at(seam, at))
+    .filter(spot => spot.is_plain())
+    .sorted_by(spot => (-min(spot.room, 2.0 * least_room), (spot.at - end).length()))
+}
+
 // The clearest spot on a seam. It has no room unless those of its `rocks` have labels.
 fn View.spot_on(self, seam: Seam, rocks: [Letter]) -> Spot {
-  spots = seam.segment.places(12.0).map(at => {
-    Spot { at, room: @room(at, other => Seam { ..other, segment: seam.segment } != seam) }
-  })
-
+  spots = seam.segment.places(12.0).map(at => @spot_at(seam, at))
   best = spots.max_by(spot => spot.room) else panic("a segment has a middle")
   if rocks.all(rock => @has_label_beside(seam, rock)) { best } else { Spot { ..best, room: 0.0 } }
+}
+
+fn View.spot_at(self, seam: Seam, at: Point) -> Spot {
+  Spot { at, room: @room(at, other => Seam { ..other, segment: seam.segment } != seam) }
 }
 
 fn View.room(self, at: Point, is_in_the_way: fn(Seam) -> Bool) -> F64 {

@@ -1,13 +1,19 @@
 import random
 import ./history { Event }
 import ./invent { Level }
-import ./model { dike_from, fault_from, planed_to, tilt_by }
+import ./model { canyon_below, dike_from, fault_from, planed_to, tilt_by }
+
+fn all_clues(cliff: Face) -> List<Clue> {
+  placed = labels.place(cliff)
+  found = read_face(cliff, placed)
+  found + read_paths(cliff, placed, found.filter(clue => clue.is_plain()).map(clue => clue.fact))
+}
 
 // Returns the essential facts that are plain to see, with each event named by its true time.
 fn reading(events: [Event]) -> Text {
   var rng = random.new(1)
   exposure = face.expose(events, edit rng)
-  plain = read_face(exposure.face, labels.place(exposure.face)).filter(clue => clue.is_plain())
+  plain = all_clues(exposure.face).filter(clue => clue.is_plain())
   order.essential(plain.map(clue => clue.fact))
     .map(fact => "{exposure.true_times[fact.older]}<{exposure.true_times[fact.younger]}")
     .sorted()
@@ -73,10 +79,22 @@ test "a sliver is no evidence" {
   expect reading([:deposit(100), :deposit(102), :deposit(300)]) == ""
 }
 
+// The fault lifts the base of the top layer from 300 to 330 on its left.
+const faulted: List<Event> = [:deposit(100), :deposit(300), :deposit(500), fault_from(300, 200, 15)]
+
+test "a step dates a fault if both sides have room for a ring, even with none for a letter" {
+  expect reading(faulted + [canyon_below(each(400, 337))]) == "0<1 1<2 2<3"
+  expect reading(faulted + [canyon_below(each(336, 330))]) == "0<1 1<2 1<3"
+}
+
+test "a step that either of two faults could have made dates neither" {
+  expect reading(faulted + [fault_from(400, 300, 5), canyon_below(400)]) == "0<1 1<2 1<3 1<4"
+}
+
 test "no clue, however faint, goes against what happened" (level: Level, seed: u32) {
   var rng = random.new(seed)
   exposure = face.expose(invent.history(level, edit rng), edit rng)
-  clues = read_face(exposure.face, labels.place(exposure.face))
+  clues = all_clues(exposure.face)
   expect clues.size > 0
   for clue in clues {
     expect exposure.true_times[clue.fact.older] < exposure.true_times[clue.fact.younger]

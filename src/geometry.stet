@@ -44,6 +44,12 @@ pub fn Line.point(self, x: F64) -> Point {
   Vec2 { x, y: (F64(@slope) * x + F64(@intercept)) / F64(millimeters_per_decimeter) }
 }
 
+pub fn Line.x_at(self, y: F64) -> F64 {
+  require @slope != 0
+
+  (y * F64(millimeters_per_decimeter) - F64(@intercept)) / F64(@slope)
+}
+
 pub fn Line.degrees(self) -> F64 { (F64(@slope) / 100.0).atan().to_degrees() }
 
 pub fn Line.lifted(self, lift: Line) -> Line {

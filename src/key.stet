@@ -1,7 +1,6 @@
 // The words of the teacher's key.
 import unicode/wrapping
 import ./clues { Clue }
-import ./geometry { Point }
 import ./marking { Verdict }
 import ./order { Letter }
 import ./puzzle { Puzzle }
@@ -48,7 +47,7 @@ fn open_pairs(made: Puzzle, sequence: [Letter]) -> List<Paragraph> {
 fn conclusion(made: Puzzle, at: Size) -> Paragraph {
   clue = made.conclusions[at]
   (older, younger) = (order.name(clue.fact.older), order.name(clue.fact.younger))
-  reason = sentence("{contact(made, clue)} ({position(clue.spot.at)})")
+  reason = sentence("{contact(made, clue)} ({position(clue)})")
   Paragraph { number: at + 1, words: "{older} before {younger}. {reason}" }
 }
 
@@ -62,6 +61,7 @@ fn contact(made: Puzzle, clue: Clue) -> Text {
     :tipped(like) => "the base of {older} dips just as {noun(made, like)} does"
     :bevels(below, above) =>
       "{younger} cuts tilted {noun(made, below)}, and {noun(made, above)} above it lacks that dip"
+    :stepped(_) => "the base of {older} is stepped across {younger}"
   }
 }
 
@@ -77,9 +77,16 @@ fn noun(made: Puzzle, letter: Letter) -> Text {
   "{kind} {order.name(letter)}"
 }
 
-fn position(at: Point) -> Text {
-  "{(at.x / 10.0).to_fixed(0)} m across, {(at.y / 10.0).to_fixed(0)} m up"
+fn position(clue: Clue) -> Text {
+  at = clue.spot.at
+  if clue.evidence is :stepped(right) {
+    "{meters(at.y)} up on the left, {meters(right.at.y)} up on the right"
+  } else {
+    "{meters(at.x)} across, {meters(at.y)} up"
+  }
 }
+
+fn meters(decimeters: F64) -> Text { "{(decimeters / 10.0).to_fixed(0)} m" }
 
 fn sentence(words: Str) -> Text { "{words[..1].upper_ascii()}{words[1..]}." }
 

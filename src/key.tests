@@ -61,3 +61,25 @@ test "the key to easy-112 dates its fault by a step across the side canyon" {
 
     """
 }
+
+fn key_to(code: Str) -> Text { text(Puzzle(Code.read(code) else panic("not a code"))) }
+
+test "a step counts though the path of a fault that's older than its layers passes through it" {
+  expect key_to("medium-128").contains("G before F. The base of gypsum G is stepped across fault F")
+}
+
+test "a step counts though just a short stretch of it is clear" {
+  expect key_to("medium-302").contains("G before H. The base of mudstone G is stepped")
+}
+
+test "a tilted contact can be stepped where a dike hides the fault" {
+  expect key_to("hard-741")
+    .words()
+    .list()
+    .join(" ")
+    .contains("mudstone P is stepped across fault C (17 m up on the left, 16 m up on the right)")
+}
+
+test "a step with two faults in it is left open" {
+  expect key_to("medium-54").contains("Breccia I may come before or after: fault A.")
+}

@@ -21,9 +21,10 @@ pub fn draw(made: Puzzle) -> Text {
     svg.text_ending_at(left + face.width, 76, "Cliff {made.code}"),
     picture.draw(made),
   ]
-  for at, place in tag_places(made) {
-    parts.push(ring(picture.on_page(made.conclusions[at].spot.at), picture.on_page(place)))
-    parts.push(svg.moved(picture.on_page(place), tag(at + 1)))
+  ringed = ringed_places(made)
+  for index, place in tag_places(made) {
+    parts.push(ring(picture.on_page(ringed[index].at), picture.on_page(place)))
+    parts.push(svg.moved(picture.on_page(place), tag(ringed[index].number)))
   }
 
   var y = picture.bottom + 20
@@ -47,9 +48,20 @@ pub fn draw(made: Puzzle) -> Text {
   svg.page("Key to cliff {made.code}", max(y + 40, svg.letter_height), parts)
 }
 
+data Ringed { number: Int, at: Point }
+
+fn ringed_places(made: Puzzle) -> List<Ringed> {
+  var ringed = List<Ringed>()
+  for index, clue in made.conclusions {
+    ringed += clue.spots().map(spot => Ringed { number: index + 1, at: spot.at })
+  }
+
+  ringed
+}
+
 // Puts each number beside its contact, on the side that's farthest from everything else.
 fn tag_places(made: Puzzle) -> List<Point> {
-  spots = made.conclusions.map(clue => clue.spot.at)
+  spots = ringed_places(made).map(ringed => ringed.at)
   var places = List<Point>()
   for spot in spots {
     var taken = made.labels.map(label => label.at) + spots.filter(other => other != spot)

@@ -42,6 +42,18 @@ pub fn planed_to(level: Int) -> Event {
   :erosion([Reach { span: Span(world_left, world_right), line: Line.level(level) }])
 }
 
+// A plateau at the height of `rim`, with a canyon whose floor is 240 up, from 380 to 520 across.
+pub fn canyon_below(rim: Int) -> Event {
+  wall = (rim - 240) * 5
+  :erosion([
+    Reach { span: Span(world_left, 360), line: Line.level(rim) },
+    Reach { span: Span(360, 380), line: Line.through(360, rim, -wall) },
+    Reach { span: Span(380, 520), line: Line.level(240) },
+    Reach { span: Span(520, 540), line: Line.through(540, rim, wall) },
+    Reach { span: Span(540, world_right), line: Line.level(rim) },
+  ])
+}
+
 pub fn tilt_by(slope: Int) -> Event { :tilt(Line.through(400, 0, slope)) }
 
 pub fn fault_from(x: Int, slope: Int, heave: Int) -> Event {

@@ -55,8 +55,11 @@ fn search(code: Code) -> Invention {
     if not suits(code.level, cliff.kinds) { continue }
 
     placed = labels.place(cliff)
-    found = clues.read_face(cliff, placed)
+    var found = clues.read_face(cliff, placed)
     if flaw(cliff, placed, found) is not none { continue }
+
+    // The paths have no say in which cliff is chosen, or printed codes would change their meaning.
+    found += clues.read_paths(cliff, placed, plain_facts(found))
     if found.any(clue => true_times[clue.fact.older] >= true_times[clue.fact.younger]) {
       panic("the rock was misread")
     }

@@ -130,6 +130,13 @@ test "the model finds each rock that's asked about, and each cited contact" (
   }
 
   for clue in puzzle.conclusions {
+    if clue.evidence is :stepped(right) {
+      sides = [clue.spot, right].map(spot => rocks_around(events, spot.at))
+      expect sides[0] == sides[1] and sides[0].size == 2
+      expect sides[0].has(true_times[clue.fact.older]) and not sides[0].has(none)
+      continue
+    }
+
     around = rocks_around(events, clue.spot.at)
     expect not around.has(none)
     for letter in [clue.fact.older, clue.fact.younger] {
