@@ -1,7 +1,7 @@
 // Reads the order of events from what covers or cuts what. This is only given the picture, and
 // never the history behind it.
 import ./face { Face, Seam }
-import ./geometry { Point }
+import ./geometry { Line, Point }
 import ./labels { Label }
 import ./order { Fact, Letter }
 import ./traces { Trace, touching }
@@ -13,6 +13,7 @@ pub type Evidence =
   | tipped(like: Letter)  // A layer dips just like the one that the tilt is known by.
   | bevels(below: Letter, above: Letter)  // The dip changes across an erosion surface.
   | stepped(right: Spot)  // A layer's base is out of line across a fault's path.
+  | unbroken  // A layer's top runs straight across a fault's path.
 
 // A place on the picture. `room` is how far one can see around it, before something else intrudes.
 pub data Spot { at: Point, room: F64 }
@@ -53,7 +54,7 @@ pub fn read_paths(face: Face, placed: [Label], known: [Fact]) -> List<Clue> {
   // Dating one fault can rule it out as a cause of what's seen at another, so look again each time.
   loop {
     facts = known + found.map(clue => clue.fact)
-    next = view.steps(facts).first() else return found
+    next = (view.steps(facts) + view.crossings(facts)).first() else return found
     found.push(next)
   }
 }
@@ -168,8 +169,10 @@ fn View.dip_of(self, layer: Letter) -> Int? {
 
 fn View.faults(self) -> List<Trace> { @traces.filter(line => @face.kinds[line.maker] is :fault) }
 
+fn plane(fault: Trace) -> Line { fault.first().segment.line }
+
 // How far a place is to the right of a fault's line, however far that has to be carried on.
-fn right_of(fault: Trace, at: Point) -> F64 { at.x - fault.first().segment.line.x_at(at.y) }
+fn right_of(fault: Trace, at: Point) -> F64 { at.x - plane(fault).x_at(at.y) }
 
 // A line that only touches one of the places counts.
 fn comes_between(fault: Trace, a: Point, b: Point) -> Bool {
@@ -237,6 +240,46 @@ fn View.plain_spots(self, seam: Seam, end: Point) -> List<Spot> {
     .map(at => @spot_at(seam, at))
     .filter(spot => spot.is_plain())
     .sorted_by(spot => (-min(spot.room, 2.0 * least_room), (spot.at - end).length()))
+}
+
+fn View.crossings(self, known: [Fact]) -> List<Clue> {
+  var clues = List<Clue>()
+  for fault in @faults().filter(each => @is_named(each)) {
+    for seam in @face.seams.filter(each => @face.is_bedding(each)) {
+      if order.follows(known, fault.maker, seam.below) { continue }
+      at = meets_path(fault, seam.segment.line) else continue
+      if seam.segment.distance(at) > touching { continue }
+      if @faults().any(other => @could_have_moved(other, fault, at, known)) { continue }
+      spot = @spot_at(seam, at)
+      if spot.is_plain() { clues.push(Clue(fault.maker, seam.below, :unbroken, spot)) }
+    }
+  }
+
+  clues
+}
+
+// Where a line meets a fault's path, at the fault's upper end or beyond it.
+fn meets_path(fault: Trace, line: Line) -> Point? {
+  at = try plane(fault).meeting(line)
+  if at.y > fault.top().y - touching { at } else { none }
+}
+
+// Whether `other` could have moved a fault's path aside, on its way up to a place.
+fn View.could_have_moved(self, other: Trace, fault: Trace, up_to: Point, known: [Fact]) -> Bool {
+  if other.maker == fault.maker or order.follows(known, other.maker, fault.maker) { return false }
+  at = meets_path(fault, plane(other)) else return false
+  at.y < up_to.y + touching and not @is_cut_off_below(other.maker, at.y)
+}
+
+// Whether a fault is seen to end at an erosion surface, short of this height.
+fn View.is_cut_off_below(self, fault: Letter, height: F64) -> Bool {
+  @faults().any(piece => {
+    piece.maker == fault
+      and piece.top().y < height - touching
+      and @traces.any(
+        line => @face.kinds[line.maker] is :erosion and passes_through(line, piece.top())
+      )
+  })
 }
 
 // The clearest spot on a seam. It has no room unless those of its `rocks` have labels.

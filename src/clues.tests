@@ -91,6 +91,44 @@ test "a step that either of two faults could have made dates neither" {
   expect reading(faulted + [fault_from(400, 300, 5), canyon_below(400)]) == "0<1 1<2 1<3 1<4"
 }
 
+// The dike hides the place where the fault meets the erosion surface.
+fn buried_fault(ground: Int) -> List<Event> {
+  [
+    :deposit(300),
+    fault_from(300, 200, 15),
+    planed_to(200),
+    :deposit(300),
+    :deposit(ground),
+    dike_from(480, -200),
+  ]
+}
+
+test "an unbroken contact dates a fault if there's room for a ring where they cross" {
+  expect reading(buried_fault(400)) == "0<1 0<2 1<3 2<3 3<4 4<5"
+  expect reading(buried_fault(307)) == "0<1 0<2 1<3 2<3 3<5"
+  expect reading(buried_fault(306)) == "0<1 0<2 1<5 2<3 3<5"
+}
+
+test "but not if another fault could have moved the path on its way there" {
+  expect reading(buried_fault(400) + [fault_from(570, -200, 10)]) == "0<1 0<2 1<5 2<3 3<4 4<5 4<6"
+  expect reading(buried_fault(400) + [fault_from(650, -200, 10)]) == "0<1 0<2 1<3 2<3 3<4 4<5 4<6"
+}
+
+test "a fault that an unbroken contact dates can't account for a step above that" {
+  events: List<Event> = [
+    :deposit(300),
+    fault_from(300, 200, 10),
+    planed_to(120),
+    :deposit(190),
+    :deposit(300),
+    :deposit(500),
+    dike_from(405, -200),
+    fault_from(590, -300, 10),
+    canyon_below(400),
+  ]
+  expect reading(events) == "0<1 0<2 1<3 2<3 3<4 4<5 5<6 5<7"
+}
+
 test "no clue, however faint, goes against what happened" (level: Level, seed: u32) {
   var rng = random.new(seed)
   exposure = face.expose(invent.history(level, edit rng), edit rng)

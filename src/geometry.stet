@@ -50,6 +50,11 @@ pub fn Line.x_at(self, y: F64) -> F64 {
   (y * F64(millimeters_per_decimeter) - F64(@intercept)) / F64(@slope)
 }
 
+pub fn Line.meeting(self, other: Line) -> Point? {
+  if @slope == other.slope { return none }
+  @point(F64(other.intercept - @intercept) / F64(@slope - other.slope))
+}
+
 pub fn Line.degrees(self) -> F64 { (F64(@slope) / 100.0).atan().to_degrees() }
 
 pub fn Line.lifted(self, lift: Line) -> Line {

@@ -62,6 +62,7 @@ fn contact(made: Puzzle, clue: Clue) -> Text {
     :bevels(below, above) =>
       "{younger} cuts tilted {noun(made, below)}, and {noun(made, above)} above it lacks that dip"
     :stepped(_) => "the base of {older} is stepped across {younger}"
+    :unbroken => "the top of {younger} runs unbroken across the path of {older}"
   }
 }
 

@@ -83,3 +83,8 @@ test "a tilted contact can be stepped where a dike hides the fault" {
 test "a step with two faults in it is left open" {
   expect key_to("medium-54").contains("Breccia I may come before or after: fault A.")
 }
+
+test "a path can't be moved by a fault that erosion cut off beneath it, but can by one that it meets" {
+  expect key_to("hard-1297").contains("B before A. The top of shale A runs unbroken")
+  expect not key_to("hard-2818").contains("unbroken")
+}

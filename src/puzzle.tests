@@ -142,6 +142,7 @@ test "the model finds each rock that's asked about, and each cited contact" (
     for letter in [clue.fact.older, clue.fact.younger] {
       match puzzle.face.kinds[letter] {
         :layer | :dike => expect around.has(true_times[letter])
+        :fault if clue.evidence is :unbroken => expect around.size == 2
         :fault | :erosion => expect puzzle.face.seams.any(seam => {
           seam.surface == letter and seam.segment.distance(clue.spot.at) < 0.001
         })

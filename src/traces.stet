@@ -13,6 +13,11 @@ pub fn Trace.is_dike_wall(self) -> Bool { @first().surface is none }
 
 pub fn Trace.ends(self) -> [Point; 2] { [@first().segment.start(), @last().segment.end()] }
 
+pub fn Trace.top(self) -> Point {
+  [start, end] = @ends()
+  if start.y > end.y { start } else { end }
+}
+
 pub fn Trace.distance_to_end(self, at: Point) -> F64 {
   [start, end] = @ends()
   min((at - start).length(), (at - end).length())

@@ -12,7 +12,7 @@ from xml.etree import ElementTree
 
 SVG = "{http://www.w3.org/2000/svg}"
 LINE_WEIGHTS = {"fault": "3.6", "erosion surface": "2.6"}
-RARE = ["medium-302", "medium-579", "hard-261", "hard-412", "hard-741", "hard-846"]
+RARE = ["medium-132", "medium-302", "medium-579", "hard-261", "hard-412", "hard-741", "hard-846"]
 
 
 def points(text):
@@ -115,6 +115,11 @@ def check(code):
         [(x, y)] = rings[number]
         across, up = re.fullmatch(r"(\d+) m across, (\d+) m up", position).groups()
         assert abs(60 + 10 * int(across) - x) < 5.1 and abs(550 - 10 * int(up) - y) < 5.1, where
+        if "runs unbroken" in reason:
+            assert contact_at(x, y)[0] == younger, where
+            assert any(abs(offset) < 0.5 for offset in right_of_paths(older, x, y)), where
+            continue
+
         for letter, side in [(older, 4), (younger, -4)]:
             if letter in rocks:
                 places = [(x, y + side)] if "rests on" in reason else around(x, y, 6)
