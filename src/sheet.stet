@@ -12,6 +12,7 @@ const ground_rules: List<Text> = [
   "A fault, a dike or an erosion surface is younger than any rock or line that it cuts.",
   "Layers that dip alike were tilted together, before any erosion that left them under layers with another dip.",
   "A dike is a sheet of molten rock that hardened. Dikes and faults can form at any angle.",
+  "A fault is younger than layers that are stepped across its path, and older than layers that cross it unbroken.",
 ]
 
 pub fn draw(made: Puzzle) -> Text {
