@@ -1,13 +1,7 @@
 # Notes
 
 ## Open questions about the spec
-- **What may a student assume?** No rock proves an order without some ground rules. The program
-  uses a textbook's, and prints them on every sheet. One is that faults and dikes form at any
-  angle, so a lean alone never dates one against a tilt.
-- **Is the erosion of today's ground an event?** It's still going on and would always come last, so
-  it isn't asked about. Buried erosion surfaces are.
-- **Is there partial credit?** The spec only says "accepted", so an answer is accepted or not, and
-  the teacher is told which contacts a wrong one contradicts.
+None.
 
 ## Rules that must always hold
 1. The key never claims an order that the visible rock doesn't support.
@@ -15,12 +9,25 @@
 3. A layer that has eroded away completely is never asked about.
 4. Each conclusion in the key cites a contact that I can find on the picture.
 5. What really happened is always accepted, and an answer that contradicts a contact never is.
-6. The code on a sheet always brings back that same cliff and its key.
+   That includes a plain step, or a plain unbroken contact, across a fault's path.
+6. The code on a sheet always brings back that same cliff, with the same letters and rocks, and its
+   key.
 
 ## Other rules
+- A student may assume just the ground rules that are printed on the sheet. Faults and dikes form at
+  any angle, so a lean alone never dates one against a tilt.
+- The erosion of today's ground isn't an event. Buried erosion surfaces are.
+- There's no partial credit.
 - Letters and kinds of rock are dealt at random, and say nothing about age.
 - A contact is plain if it has 0.7 m of clear picture around it (a circle about 3 mm across in
   print), and the rocks and lines that it orders carry their letters.
+- A path is only followed from a piece of a fault that carries its letter.
+- Another fault could account for a step if its line passes between the two pieces of the contact,
+  unless it's known to be older than the layers. Which way it slipped isn't considered.
+- Another fault could have moved a path if its line meets the path between the fault's end and the
+  contact, unless it's known to be the older fault, or erosion cuts it off before they meet.
+- A step's rings are near the path, and at different heights where there's room. On a tilted
+  contact, the heights differ by the dip as well as by the step.
 - A dike or a fault only counts as cut by a fault if it shows on both sides of it. The same goes for
   a dike that's cut by a dike.
 - The layers, erosion surfaces and tilts of a puzzle always have just one order. Only faults and
@@ -33,4 +40,5 @@
 - An answer's letters may be in either case, with spaces, tabs, commas, semicolons or dashes between.
 - `new` makes its folder, replaces the files of the same code, and picks a random seed below a
   million, so that it's short to type. Anyone with the program and a sheet's code can get its key.
-- A change to how cliffs are invented, labeled or judged changes what old codes mean.
+- A change to how cliffs are invented, labeled or judged changes what old codes mean. So paths
+  have no say in whether a cliff is fair.
