@@ -21,7 +21,7 @@ None.
 - Letters and kinds of rock are dealt at random, and say nothing about age.
 - A contact is plain if it has 0.7 m of clear picture around it (a circle about 3 mm across in
   print), and the rocks and lines that it orders carry their letters.
-- A path is only followed from a piece of a fault that carries its letter.
+- No puzzle has a fault that's wholly hidden. A path is only followed from a piece with a letter.
 - Another fault could account for a step if its line passes between the two pieces of the contact,
   unless it's known to be older than the layers. Which way it slipped isn't considered.
 - Another fault could have moved a path if its line meets the path between the fault's end and the

@@ -46,7 +46,8 @@ pub fn read_face(face: Face, placed: [Label]) -> List<Clue> {
 }
 
 // Dates faults by their paths, which are their lines carried straight on upward from where they
-// end. Returns only plain clues that add an order to what's `known`.
+// end. Returns only plain clues that add an order to what's `known`. Every fault has to show
+// somewhere on the face, since one that's wholly hidden could make a step or move a path unseen.
 pub fn read_paths(face: Face, placed: [Label], known: [Fact]) -> List<Clue> {
   view = View { face, labels: placed, traces: traces.find(face) }
   var found = List<Clue>()

@@ -132,7 +132,11 @@ test "a fault that an unbroken contact dates can't account for a step above that
 test "no clue, however faint, goes against what happened" (level: Level, seed: u32) {
   var rng = random.new(seed)
   exposure = face.expose(invent.history(level, edit rng), edit rng)
-  clues = all_clues(exposure.face)
+  cliff = exposure.face
+
+  // A cliff with a hidden cut is passed over before its paths are read.
+  shows_every_cut = cliff.kinds.count(kind => kind is :fault | :dike) == level.cuts
+  clues = if shows_every_cut { all_clues(cliff) } else { read_face(cliff, labels.place(cliff)) }
   expect clues.size > 0
   for clue in clues {
     expect exposure.true_times[clue.fact.older] < exposure.true_times[clue.fact.younger]

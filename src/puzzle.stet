@@ -76,6 +76,7 @@ fn search(code: Code) -> Invention {
   }
 }
 
+// This also ensures that every fault shows, which `clues.read_paths` relies on.
 fn suits(level: Level, kinds: [Kind]) -> Bool {
   level.fewest_events <= kinds.size <= level.most_events and kinds.count(is_steep) == level.cuts
 }

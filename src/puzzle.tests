@@ -185,3 +185,14 @@ test "a cliff is passed over if two faults only cross at its very edge" {
   faults = [model.fault_from(400, 200, 1), model.fault_from(403, -200, 1)]
   expect flaw_in([:deposit(400), faults[0], faults[1], model.planed_to(300)]) == :faint_evidence
 }
+
+// The hidden fault has moved the other one's path, and the cliff has no flaw besides.
+test "a cliff is passed over if one of its faults is wholly hidden" {
+  var rng = random.new(10052)
+  events = invent.history(:medium, edit rng)
+  kinds = face.expose(events, edit rng).face.kinds
+  expect events.count(event => event is :fault(_, _)) == 2
+  expect kinds.count(kind => kind is :fault) == 1
+  expect Level.medium.fewest_events <= kinds.size <= Level.medium.most_events
+  expect not suits(:medium, kinds)
+}
