@@ -9,3 +9,45 @@ for seed in $(seq 0 19); do codes="$codes easy-$seed medium-$seed hard-$seed"; d
 sum=$(for code in $codes; do "$PROGRAM" sheet $code | sed '/What you may assume/,$d'; done | cksum)
 echo "$sum"
 test "$sum" = "3761946523 2862194"
+
+# `new` picks seeds below a million, so this takes 500 from all over that range at each level. A
+# change to one in a hundred of a level's cliffs has about one chance in 150 of missing them all.
+# Each row has a level, the first of 100 seeds, and a sum of their sheets and of their keys.
+row() {
+  level=$1 first=$2
+  seeds=$(seq $first 1999 $((first + 99 * 1999)))
+  for seed in $seeds; do "$PROGRAM" new . --level $level --seed $seed > /dev/null; done
+  sheets=$(for seed in $seeds; do sed '/What you may assume/,$d' $level-$seed.svg; done | cksum)
+  keys=$(for seed in $seeds; do cat $level-$seed-key.svg; done | cksum)
+  echo "$level $first sheets ${sheets% *} keys ${keys% *}"
+}
+
+rows=
+for level in easy medium hard; do
+  for first in 2098 202098 402098 602098 802098; do
+    row $level $first > $level-$first.row &
+    rows="$rows $level-$first.row"
+  done
+done
+wait
+
+# A ticket that asks for other keys may change their sums. If a sum of sheets changes, compare the
+# two builds' pictures: unless only the style differs, printed codes have lost their meaning.
+cat $rows > found
+diff - found <<END
+easy 2098 sheets 2716850045 keys 1893979370
+easy 202098 sheets 2783823939 keys 3999682181
+easy 402098 sheets 3933541301 keys 1808483001
+easy 602098 sheets 1031416034 keys 3387954132
+easy 802098 sheets 216166080 keys 4183470447
+medium 2098 sheets 368526934 keys 1118360811
+medium 202098 sheets 1191321768 keys 4089117861
+medium 402098 sheets 751110647 keys 1335683319
+medium 602098 sheets 3076171236 keys 4065341916
+medium 802098 sheets 1770195844 keys 284051475
+hard 2098 sheets 1623869608 keys 1500776744
+hard 202098 sheets 1888987954 keys 2358484975
+hard 402098 sheets 1794404564 keys 486592043
+hard 602098 sheets 808793735 keys 1284125611
+hard 802098 sheets 3028145251 keys 1217392534
+END
