@@ -10,7 +10,7 @@ pub data Paragraph { number: Int? = none, words: Text }
 pub data Section { heading: Text, paragraphs: List<Paragraph> }
 
 pub fn sections(made: Puzzle) -> List<Section> {
-  sequence = order.some_order(made.facts(), made.face.letters())
+  sequence = made.sample_answer()
   conclusions = List.filled_by(made.conclusions.size, at => conclusion(made, at))
   [
     Section {

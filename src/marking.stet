@@ -42,6 +42,7 @@ fn is_reversed(answer: [Letter], fact: Fact) -> Bool {
 }
 
 pub fn mark(events: [Letter], facts: [Fact], answer: [Letter]) -> Verdict {
+  claim never panics
   claim (result is :accepted)
     == (lists_each_once(answer, events) and every fact in facts { not reverses(answer, fact) })
   claim if result is :contradicts(broken) {

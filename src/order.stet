@@ -16,6 +16,11 @@ pub spec fn fits(past: Past, facts: [Fact]) -> Bool {
     and every fact in facts { past.times[fact.older] < past.times[fact.younger] }
 }
 
+// Whether the facts could all be true, which they can't if they go around in a circle.
+pub spec fn is_possible(facts: [Fact]) -> Bool {
+  any past: Past { fits(past, facts) }
+}
+
 type Marks = [Bool; letter_count]
 
 spec fn all_later(past: Past, marked: Marks, start: Letter) -> Bool {
@@ -26,6 +31,7 @@ spec fn all_later(past: Past, marked: Marks, start: Letter) -> Bool {
 
 // Marks each event that a chain of one or more facts leads to from `start`.
 fn younger_than(facts: [Fact], start: Letter) -> Marks {
+  claim terminates
   claim every fact in facts {
     if fact.older == start or result[fact.older] { result[fact.younger] }
   }
@@ -36,6 +42,8 @@ fn younger_than(facts: [Fact], start: Letter) -> Marks {
 
   var reached = [false; letter_count]
   loop {
+    decreases reached.count(is_reached => not is_reached)
+
     next = facts.first_where(fact => {
       (fact.older == start or reached[fact.older]) and not reached[fact.younger]
     }) else return reached
@@ -92,5 +100,36 @@ pub fn is_open(facts: [Fact], a: Letter, b: Letter) -> Bool {
 
 // Returns one order of the events that keeps all of the facts, oldest first.
 pub fn some_order(facts: [Fact], events: [Letter]) -> List<Letter> {
-  events.sorted_by(event => events.count(other => follows(facts, other, event)))
+  claim is_permutation(result, events)
+  claim if is_possible(facts) {
+    every i in 0..result.size {
+      every j in i..result.size { not facts.has(Fact { older: result[j], younger: result[i] }) }
+    }
+  }
+
+  prove every past: Past {
+    every fact in facts {
+      if fits(past, facts) and events.has(fact.older) {
+        count_older(facts, events, fact.older) < count_older(facts, events, fact.younger)
+      }
+    }
+  } by {
+    younger_has_more_before_it(facts, past, events, fact)
+  }
+
+  events.sorted_by(event => count_older(facts, events, event))
+}
+
+fn count_older(facts: [Fact], events: [Letter], event: Letter) -> Int {
+  events.count(other => follows(facts, other, event))
+}
+
+proof fn younger_has_more_before_it(facts: [Fact], past: Past, events: [Letter], fact: Fact) {
+  require fits(past, facts), facts.has(fact)
+  claim count_older(facts, events, fact.older) + Int(events.has(fact.older))
+    <= count_older(facts, events, fact.younger)
+
+  if events.size > 0 {
+    younger_has_more_before_it(facts, past, events[..events.size - 1], fact)
+  }
 }

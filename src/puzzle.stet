@@ -36,6 +36,9 @@ pub type Puzzle {
 }
   claim every clue in @conclusions { clue.is_plain() }
 
+  // The conclusions never contradict one another.
+  claim order.is_possible(@conclusions.map(clue => clue.fact))
+
 pub fn Puzzle.new(code: Code) -> Puzzle { search(code).puzzle }
 
 pub fn Puzzle.facts(self) -> List<Fact> { @conclusions.map(clue => clue.fact) }
@@ -44,9 +47,23 @@ pub fn Puzzle.mark(self, answer: [Letter]) -> Verdict {
   marking.mark(@face.letters(), @facts(), answer)
 }
 
+// The right answer that the key prints.
+pub fn Puzzle.sample_answer(self) -> List<Letter> {
+  claim @mark(result) is :accepted
+
+  order.some_order(@facts(), @face.letters())
+}
+
 data Invention { puzzle: Puzzle, events: List<Event>, true_times: List<Time> }
 
+spec fn past_with(times: [Time]) -> Past {
+  Past { times: range_list(0, order.letter_count).map(letter => times.get(letter) else 0) }
+}
+
 fn search(code: Code) -> Invention {
+  // What really happened fits the key. That's only because each run checks it, below.
+  claim fits(past_with(result.true_times), result.puzzle.facts())
+
   var rng = random.stream(code.seed, Int(code.level))
   loop {
     events = invent.history(code.level, edit rng)
@@ -64,12 +81,16 @@ fn search(code: Code) -> Invention {
       panic("the rock was misread")
     }
 
+    conclusions = conclude(cliff, found)
+    prove fits(past_with(true_times), plain_facts(found))
+    prove fits(past_with(true_times), conclusions.map(clue => clue.fact))
+
     puzzle = Puzzle {
       code,
       face: cliff,
       rocks: rocks.assign(cliff.kinds, edit rng),
       labels: placed,
-      conclusions: conclude(cliff, found),
+      conclusions,
     }
 
     return Invention { puzzle, events, true_times }
