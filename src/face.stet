@@ -55,7 +55,13 @@ pub data Face {
   ground: List<Segment>,
 }
 
-pub fn Face.letters(self) -> List<Letter> { List.filled_by(@kinds.size, at => Letter(at)) }
+pub fn Face.letters(self) -> List<Letter> {
+  claim every letter: Letter { result.has(letter) == (letter < @kinds.size) }
+
+  letters = List.filled_by(@kinds.size, at => Letter(at))
+  prove every at in 0..@kinds.size { letters[at] == at and letters.has(letters[at]) }
+  letters
+}
 
 // Whether one layer simply rests on another there.
 pub fn Face.is_bedding(self, seam: Seam) -> Bool {
@@ -80,6 +86,8 @@ pub data Exposure {
 
 // Plays the events, and gives a letter to each one that has left something to see.
 pub fn expose(events: [Event], edit rng: random.Rng) -> Exposure {
+  claim result.true_times.size == result.face.kinds.size
+
   cells = history.play(events).flat_map(in_view)
   joints = find_joints(cells)
 

@@ -20,28 +20,21 @@ pub fn sections(made: Puzzle) -> List<Section> {
         Paragraph { words: "Any order that keeps all of the numbered conclusions is right." },
       ],
     },
-    Section { heading: "Either order is right", paragraphs: open_pairs(made, sequence) },
+    Section { heading: "Either order is right", paragraphs: open_pairs(made) },
     Section { heading: "What the contacts show", paragraphs: conclusions },
   ]
 }
 
-fn open_pairs(made: Puzzle, sequence: [Letter]) -> List<Paragraph> {
-  facts = made.facts()
-  var paragraphs = List<Paragraph>()
-  for at, event in sequence {
-    others = sequence[at + 1..].filter(other => order.is_open(facts, event, other))
-    if others.is_empty() { continue }
-    list = others.map(other => noun(made, other)).join(", ")
-    paragraphs.push(Paragraph {
-      words: sentence("{noun(made, event)} may come before or after: {list}"),
-    })
+fn open_pairs(made: Puzzle) -> List<Paragraph> {
+  pairs = made.open_pairs()
+  if pairs.is_empty() {
+    return [Paragraph { words: "None: the rock settles every pair." }]
   }
 
-  if paragraphs.is_empty() {
-    [Paragraph { words: "None: the rock settles every pair." }]
-  } else {
-    paragraphs
-  }
+  pairs.chunks_by(pair => pair.first).map(group => {
+    others = group.map(pair => noun(made, pair.second)).join(", ")
+    Paragraph { words: sentence("{noun(made, group[0].first)} may come before or after: {others}") }
+  })
 }
 
 fn conclusion(made: Puzzle, at: Size) -> Paragraph {

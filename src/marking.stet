@@ -1,5 +1,7 @@
 // Marks a student's answer, which lists the events from oldest to youngest.
-import ./order { Fact, Letter, Past, fits }
+part proofs/marking
+
+import ./order { Fact, Letter, Past, comes_before, fits, follows }
 
 pub type Verdict =
   | accepted
@@ -22,12 +24,12 @@ pub fn parse(text: Str) -> List<Letter>? {
   answer
 }
 
-spec fn lists_each_once(answer: [Letter], events: [Letter]) -> Bool {
+pub spec fn lists_each_once(answer: [Letter], events: [Letter]) -> Bool {
   (every letter in answer { events.has(letter) })
     and every event in events { answer.count(letter => letter == event) == 1 }
 }
 
-spec fn reverses(answer: [Letter], fact: Fact) -> Bool {
+pub spec fn reverses(answer: [Letter], fact: Fact) -> Bool {
   any i in 0..answer.size {
     any j in i..answer.size { answer[i] == fact.younger and answer[j] == fact.older }
   }
@@ -76,4 +78,56 @@ pub proof fn possible_order_is_accepted(
   }
 
   claim mark(events, facts, answer) is :accepted
+}
+
+// No event is listed twice, and the facts are about those events and could all be true.
+pub spec fn is_well_posed(events: [Letter], facts: [Fact]) -> Bool {
+  lists_each_once(events, events)
+    and order.is_possible(facts)
+    and every fact in facts { events.has(fact.older) and events.has(fact.younger) }
+}
+
+// Nobody is marked right for reversing two events that a chain of facts joins, however long it is.
+pub proof fn accepted_answer_keeps_chains(
+  events: [Letter],
+  facts: [Fact],
+  answer: [Letter],
+  a: Letter,
+  b: Letter,
+) {
+  require is_well_posed(events, facts), mark(events, facts, answer) is :accepted
+  require comes_before(answer, a, b)
+  claim events.has(a) and events.has(b) and a != b
+  claim not follows(facts, b, a)
+
+  // The answer is itself a past that fits, with each event's place in it as its time.
+  past = Past {
+    times: range_list(0, order.letter_count)
+      .map(letter => answer.find_where(each => each == letter) else 0),
+  }
+
+  prove fits(past, facts)
+  prove past.times[a] < past.times[b]
+}
+
+// Whether some answer that has `a` before `b` is accepted.
+pub spec fn may_come_before(events: [Letter], facts: [Fact], a: Letter, b: Letter) -> Bool {
+  any answer: List<Letter> {
+    mark(events, facts, answer) is :accepted and comes_before(answer, a, b)
+  }
+}
+
+// And any two events that no chain joins are accepted both ways.
+pub proof fn only_chains_rule_out_an_order(events: [Letter], facts: [Fact], a: Letter, b: Letter) {
+  require is_well_posed(events, facts)
+  claim may_come_before(events, facts, a, b)
+    == (events.has(a) and events.has(b) and a != b and not follows(facts, b, a))
+
+  is_free = events.has(a) and events.has(b) and a != b and not follows(facts, b, a)
+  if is_free { unchained_order_is_accepted(events, facts, a, b) }
+  prove every answer: List<Letter> {
+    if mark(events, facts, answer) is :accepted and comes_before(answer, a, b) { is_free }
+  } by {
+    accepted_answer_keeps_chains(events, facts, answer, a, b)
+  }
 }

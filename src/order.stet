@@ -98,6 +98,51 @@ pub fn is_open(facts: [Fact], a: Letter, b: Letter) -> Bool {
   a != b and not follows(facts, a, b) and not follows(facts, b, a)
 }
 
+pub data Pair { first: Letter, second: Letter }
+
+// Returns each pair of events that no chain of facts joins, in the order that `events` has them.
+pub fn open_pairs(facts: [Fact], events: [Letter]) -> List<Pair> {
+  claim every pair: Pair {
+    result.has(pair)
+      == (comes_before(events, pair.first, pair.second) and is_open(facts, pair.first, pair.second))
+  }
+
+  all_pairs(events).filter(pair => is_open(facts, pair.first, pair.second))
+}
+
+pub spec fn comes_before(sequence: [Letter], a: Letter, b: Letter) -> Bool {
+  any i in 0..sequence.size {
+    any j in i + 1..sequence.size { sequence[i] == a and sequence[j] == b }
+  }
+}
+
+fn all_pairs(events: [Letter]) -> List<Pair> {
+  claim every pair: Pair {
+    result.has(pair) == comes_before(events, pair.first, pair.second)
+  }
+
+  var pairs = List<Pair>()
+  for at, first in events {
+    invariant every pair in pairs { comes_before(events, pair.first, pair.second) }
+    invariant every i in 0..at {
+      every j in i + 1..events.size { pairs.has(Pair { first: events[i], second: events[j] }) }
+    }
+
+    for later in at + 1..events.size {
+      invariant every pair in pairs { comes_before(events, pair.first, pair.second) }
+      invariant every i in 0..at {
+        every j in i + 1..events.size { pairs.has(Pair { first: events[i], second: events[j] }) }
+      }
+
+      invariant every j in at + 1..later { pairs.has(Pair { first, second: events[j] }) }
+
+      pairs.push(Pair { first, second: events[later] })
+    }
+  }
+
+  pairs
+}
+
 // Returns one order of the events that keeps all of the facts, oldest first.
 pub fn some_order(facts: [Fact], events: [Letter]) -> List<Letter> {
   claim is_permutation(result, events)

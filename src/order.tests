@@ -7,6 +7,8 @@ expect name(0) == "A" and name(25) == "Z"
 expect essential(diamond) == [fact(0, 1), fact(0, 2), fact(1, 3), fact(2, 3)]
 expect essential([]).is_empty()
 expect some_order(diamond, [3, 2, 1, 0]) == [0, 2, 1, 3]
+expect open_pairs(diamond, [0, 2, 1, 3]) == [Pair { first: 2, second: 1 }]
+expect open_pairs([], [2, 0, 1]).map(pair => (pair.first, pair.second)) == [(2, 0), (2, 1), (0, 1)]
 
 test "a chain settles its ends, whatever order its links are listed in" {
   chain = [fact(2, 3), fact(1, 2), fact(0, 1)]

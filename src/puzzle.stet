@@ -6,7 +6,7 @@ import ./history { Event, Time }
 import ./invent { Level }
 import ./labels { Label }
 import ./marking { Verdict }
-import ./order { Fact, Letter, Past, fits }
+import ./order { Fact, Letter, Pair, Past, fits }
 import ./rocks { Rock }
 import ./traces
 
@@ -36,7 +36,10 @@ pub type Puzzle {
 }
   claim every clue in @conclusions { clue.is_plain() }
 
-  // The conclusions never contradict one another.
+  // The conclusions are about the sheet's own letters, and never contradict one another.
+  claim every clue in @conclusions {
+    clue.fact.older < @face.kinds.size and clue.fact.younger < @face.kinds.size
+  }
   claim order.is_possible(@conclusions.map(clue => clue.fact))
 
 pub fn Puzzle.new(code: Code) -> Puzzle { search(code).puzzle }
@@ -44,6 +47,11 @@ pub fn Puzzle.new(code: Code) -> Puzzle { search(code).puzzle }
 pub fn Puzzle.facts(self) -> List<Fact> { @conclusions.map(clue => clue.fact) }
 
 pub fn Puzzle.mark(self, answer: [Letter]) -> Verdict {
+  // An answer is judged by the sheet's letters and the key's conclusions, and by nothing else.
+  claim (result is :accepted)
+    == (marking.lists_each_once(answer, @face.letters())
+      and every clue in @conclusions { not marking.reverses(answer, clue.fact) })
+
   marking.mark(@face.letters(), @facts(), answer)
 }
 
@@ -52,6 +60,31 @@ pub fn Puzzle.sample_answer(self) -> List<Letter> {
   claim @mark(result) is :accepted
 
   order.some_order(@facts(), @face.letters())
+}
+
+// The pairs that the key lists as right in either order.
+pub fn Puzzle.open_pairs(self) -> List<Pair> {
+  // A pair is listed just if one accepted answer has it one way around, and another the other way.
+  claim every a: Letter, b: Letter {
+    (result.has(Pair { first: a, second: b }) or result.has(Pair { first: b, second: a }))
+      == (@may_come_before(a, b) and @may_come_before(b, a))
+  }
+
+  (facts, sequence) = (@facts(), @sample_answer())
+  spec events = @face.letters()
+  prove marking.is_well_posed(events, facts)
+  prove every a: Letter, b: Letter {
+    @may_come_before(a, b)
+      == (events.has(a) and events.has(b) and a != b and not order.follows(facts, b, a))
+  } by {
+    marking.only_chains_rule_out_an_order(events, facts, a, b)
+  }
+
+  order.open_pairs(facts, sequence)
+}
+
+spec fn Puzzle.may_come_before(self, a: Letter, b: Letter) -> Bool {
+  marking.may_come_before(@face.letters(), @facts(), a, b)
 }
 
 data Invention { puzzle: Puzzle, events: List<Event>, true_times: List<Time> }
@@ -82,6 +115,10 @@ fn search(code: Code) -> Invention {
     }
 
     conclusions = conclude(cliff, found)
+    prove every clue in found {
+      clue.fact.older < cliff.kinds.size and clue.fact.younger < cliff.kinds.size
+    }
+
     prove fits(past_with(true_times), plain_facts(found))
     prove fits(past_with(true_times), conclusions.map(clue => clue.fact))
 
