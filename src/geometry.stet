@@ -16,6 +16,7 @@ pub fn whole(n: Int) -> Fraction { Fraction { numerator: n, denominator: 1 } }
 
 pub fn Fraction.new(numerator: Int, denominator: Int) -> Fraction {
   require denominator != 0
+  claim result.numerator * denominator == numerator * result.denominator
 
   divisor = numerator.gcd(denominator) * denominator.sign()
   Fraction { numerator: numerator / divisor, denominator: denominator / divisor }
@@ -31,7 +32,22 @@ fn Fraction.plus(self, n: Int) -> Fraction {
 
 pub fn Fraction.float(self) -> F64 { F64(@numerator) / F64(@denominator) }
 
+// Any x at all that's a ratio of whole numbers, however large they are.
+pub spec data Ratio { top: Int, bottom: Int }
+
+spec fn Ratio.minus(self, n: Int) -> Ratio { Ratio { ..self, top: @top - n * @bottom } }
+
+spec fn Fraction.is_left_of(self, x: Ratio) -> Bool { @numerator * x.bottom < x.top * @denominator }
+
+spec fn Fraction.is_right_of(self, x: Ratio) -> Bool {
+  @numerator * x.bottom > x.top * @denominator
+}
+
 pub data Line { slope: Int, intercept: Int }
+
+pub spec fn Line.is_above(self, other: Line, x: Ratio) -> Bool {
+  @slope * x.top + @intercept * x.bottom > other.slope * x.top + other.intercept * x.bottom
+}
 
 // Both x and y are in decimeters.
 pub fn Line.through(x: Int, y: Int, slope: Int) -> Line {
@@ -71,20 +87,43 @@ pub data Span { left: Fraction, right: Fraction } where left.is_less(right)
 
 pub fn Span.new(left: Int, right: Int) -> Span { Span { left: whole(left), right: whole(right) } }
 
+// The ends don't count.
+pub spec fn Span.has(self, x: Ratio) -> Bool {
+  x.bottom > 0 and @left.is_left_of(x) and @right.is_right_of(x)
+}
+
 fn Span.from(self, x: Fraction) -> Span? {
+  claim every at: Ratio {
+    (result is some(span) and span.has(at)) == (@has(at) and x.is_left_of(at))
+  }
+
   if not x.is_less(@right) { return none }
   if @left.is_less(x) { Span { ..self, left: x } } else { self }
 }
 
 fn Span.until(self, x: Fraction) -> Span? {
+  claim every at: Ratio {
+    (result is some(span) and span.has(at)) == (@has(at) and x.is_right_of(at))
+  }
+
   if not @left.is_less(x) { return none }
   if x.is_less(@right) { Span { ..self, right: x } } else { self }
 }
 
-pub fn Span.overlap(self, other: Span) -> Span? { (try @from(other.left)).until(other.right) }
+pub fn Span.overlap(self, other: Span) -> Span? {
+  claim every x: Ratio {
+    (result is some(span) and span.has(x)) == (@has(x) and other.has(x))
+  }
+
+  (try @from(other.left)).until(other.right)
+}
 
 // Returns the part of the span in which `upper` is higher than `lower`.
 pub fn Span.where_above(self, upper: Line, lower: Line) -> Span? {
+  claim every x: Ratio {
+    (result is some(span) and span.has(x)) == (@has(x) and upper.is_above(lower, x))
+  }
+
   gain = upper.slope - lower.slope
   if gain == 0 {
     return if upper.intercept > lower.intercept { self } else { none }
@@ -95,7 +134,30 @@ pub fn Span.where_above(self, upper: Line, lower: Line) -> Span? {
 }
 
 // A polygon with upright sides, one of which may have no height. All rock is made of these.
-pub data Trapezoid { span: Span, floor: Line, ceiling: Line }
+pub type Trapezoid { pub readonly span: Span, pub readonly floor: Line, pub readonly ceiling: Line }
+  // A cut along an edge leaves no film of rock behind, which would get a letter though it can't be
+  // seen.
+  claim every x: Ratio {
+    if @span.has(x) { @ceiling.is_above(@floor, x) }
+  }
+
+pub fn Trapezoid.new(span: Span, floor: Line, ceiling: Line) -> Trapezoid {
+  require span.where_above(ceiling, floor) == span
+
+  Trapezoid { span, floor, ceiling }
+}
+
+pub proof fn has_some_area(shape: Trapezoid) {
+  claim any x: Ratio { shape.span.has(x) and shape.ceiling.is_above(shape.floor, x) }
+
+  Span { left, right } = shape.span
+  between = Ratio {
+    top: left.numerator + right.numerator,
+    bottom: left.denominator + right.denominator,
+  }
+
+  prove shape.span.has(between)
+}
 
 pub fn Trapezoid.holds(self, at: Point) -> Bool {
   @span.left.float() <= at.x <= @span.right.float()
@@ -135,11 +197,16 @@ pub fn Trapezoid.lifted(self, lift: Line) -> Trapezoid {
 }
 
 pub fn Trapezoid.slid(self, plane: Line, heave: Int) -> Trapezoid {
-  Trapezoid {
-    span: Span { left: @span.left.plus(heave), right: @span.right.plus(heave) },
-    floor: @floor.slid(plane, heave),
-    ceiling: @ceiling.slid(plane, heave),
+  span = Span { left: @span.left.plus(heave), right: @span.right.plus(heave) }
+  (floor, ceiling) = (@floor.slid(plane, heave), @ceiling.slid(plane, heave))
+  prove every x: Ratio {
+    if span.has(x) { ceiling.is_above(floor, x) }
+  } by {
+    prove @span.has(x.minus(heave))
+    prove @ceiling.is_above(@floor, x.minus(heave))
   }
+
+  Trapezoid { span, floor, ceiling }
 }
 
 // Whether some length of this shape's right side is shared with the left side of `next`.

@@ -17,7 +17,7 @@ test "a cut loses no rock, and leaves each part on its own side" (
   y: Small,
   slope: Small,
 ) {
-  shape = Trapezoid { span: Span(-4, 4), floor: Line.level(-2), ceiling: Line.through(0, 2, 100) }
+  shape = Trapezoid(Span(-4, 4), Line.level(-2), Line.through(0, 2, 100))
   line = Line.through(x, y, slope * 50)
   (lower, upper) = (shape.below(line), shape.above(line))
 

@@ -44,7 +44,7 @@ pub fn play(events: [Event]) -> List<Cell> {
 }
 
 fn air(span: Span, floor: Line) -> Cell {
-  Cell { shape: Trapezoid { span, floor, ceiling: sky }, made_by: none }
+  Cell { shape: Trapezoid(span, floor, sky), made_by: none }
 }
 
 fn Cell.below(self, line: Line, cut_by: Time?) -> List<Cell> {
