@@ -88,11 +88,27 @@ pub data Exposure {
 pub fn expose(events: [Event], edit rng: random.Rng) -> Exposure {
   claim result.true_times.size == result.face.kinds.size
 
-  cells = history.play(events).flat_map(in_view)
+  // A layer that has eroded away completely gets no letter.
+  claim every layer in result.true_times { not history.is_lost_layer(events, layer) }
+
+  played = history.play(events)
+  cells = played.flat_map(in_view)
+  prove every rock: Time {
+    if history.shows(cells, rock) { history.shows(played, rock) }
+  }
+
+  prove every rock: Time {
+    if history.is_lost_layer(events, rock) { not history.shows(played, rock) }
+  } by {
+    history.lost_layer_is_gone(events, rock)
+  }
+
   joints = find_joints(cells)
 
   var times = List<Time>()
   for time in 0..events.size {
+    invariant every layer in times { not history.is_lost_layer(events, layer) }
+
     is_rock = cells.any(cell => cell.made_by == time)
     is_surface = joints.any(joint => {
       cells[joint.lower].top_cut_by == time and cells[joint.upper].made_by is not none

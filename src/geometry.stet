@@ -92,6 +92,18 @@ pub spec fn Span.has(self, x: Ratio) -> Bool {
   x.bottom > 0 and @left.is_left_of(x) and @right.is_right_of(x)
 }
 
+proof fn is_not_empty(span: Span) {
+  claim any x: Ratio { span.has(x) }
+
+  Span { left, right } = span
+  between = Ratio {
+    top: left.numerator + right.numerator,
+    bottom: left.denominator + right.denominator,
+  }
+
+  prove span.has(between)
+}
+
 fn Span.from(self, x: Fraction) -> Span? {
   claim every at: Ratio {
     (result is some(span) and span.has(at)) == (@has(at) and x.is_left_of(at))
@@ -150,13 +162,7 @@ pub fn Trapezoid.new(span: Span, floor: Line, ceiling: Line) -> Trapezoid {
 pub proof fn has_some_area(shape: Trapezoid) {
   claim any x: Ratio { shape.span.has(x) and shape.ceiling.is_above(shape.floor, x) }
 
-  Span { left, right } = shape.span
-  between = Ratio {
-    top: left.numerator + right.numerator,
-    bottom: left.denominator + right.denominator,
-  }
-
-  prove shape.span.has(between)
+  is_not_empty(shape.span)
 }
 
 pub fn Trapezoid.holds(self, at: Point) -> Bool {
@@ -168,9 +174,18 @@ pub fn Trapezoid.within(self, span: Span) -> Trapezoid? {
   Trapezoid { ..self, span: try @span.overlap(span) }
 }
 
+// Whether any of the shape is lower than the line, within the span.
+pub spec fn Trapezoid.reaches_below(self, line: Line, span: Span) -> Bool {
+  any x: Ratio { @span.has(x) and span.has(x) and line.is_above(@floor, x) }
+}
+
 pub fn Trapezoid.below(self, line: Line) -> List<Trapezoid> {
+  claim result.is_empty() or @reaches_below(line, @span)
+
+  proof has_some_area(self)
   if line == @ceiling { return [self] }
   kept = @span.where_above(line, @floor) else return []
+  proof is_not_empty(kept)
   var parts = List<Trapezoid>()
   if kept.where_above(line, @ceiling) is some(span) { parts.push(Trapezoid { ..self, span }) }
   if kept.where_above(@ceiling, line) is some(span) {

@@ -97,6 +97,10 @@ fn search(code: Code) -> Invention {
   // What really happened fits the key. That's only because each run checks it, below.
   claim fits(past_with(result.true_times), result.puzzle.facts())
 
+  // None of the puzzle's letters stands for a layer that has eroded away.
+  claim result.true_times.size == result.puzzle.face.kinds.size
+  claim every time in result.true_times { not history.is_lost_layer(result.events, time) }
+
   var rng = random.stream(code.seed, Int(code.level))
   loop {
     events = invent.history(code.level, edit rng)
