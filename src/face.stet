@@ -1,13 +1,16 @@
 // The exposed face: the part of the rock that a student sees, lettered in no particular order.
 import graph
 import random
-import ./geometry { Line, Point, Span, Trapezoid }
+import ./geometry { Line, Point, Ratio, Span, Trapezoid }
 import ./history { Cell, Event, Time }
 import ./order { Letter }
 
 // In decimeters.
 pub const width = 800
 pub const height = 460
+const frame_span = Span(0, width)
+const frame_bottom = Line.level(0)
+const frame_top = Line.level(height)
 
 // A tilt makes no rock and no line, so it's known by a layer that it was the first to tip.
 pub type Kind = layer | dike | fault | erosion | tilt(first_tipped: Letter)
@@ -63,6 +66,28 @@ pub fn Face.letters(self) -> List<Letter> {
   letters
 }
 
+spec fn is_in_frame(shape: Trapezoid) -> Bool {
+  shape.is_between(frame_bottom, frame_top, frame_span)
+}
+
+spec fn Body.is_in_view(self) -> Bool {
+  any shape in @shapes { is_in_frame(shape) }
+}
+
+// Each layer that has a letter has a polygon in the picture, and a polygon always has some area.
+pub spec fn Face.shows_every_layer(self) -> Bool {
+  every letter, kind in @kinds {
+    kind is not :layer or any body in @bodies { body.rock == letter and body.is_in_view() }
+  }
+}
+
+// The legend names a tilt by a layer, which mustn't be one that's gone either.
+pub spec fn Face.names_tilts_by_layers(self) -> Bool {
+  every kind in @kinds {
+    if kind is :tilt(layer) { @kinds.get(layer) is some(:layer) }
+  }
+}
+
 // Whether one layer simply rests on another there.
 pub fn Face.is_bedding(self, seam: Seam) -> Bool {
   seam.surface is none and @kinds[seam.below] is :layer and @kinds[seam.above] is :layer
@@ -90,6 +115,8 @@ pub fn expose(events: [Event], edit rng: random.Rng) -> Exposure {
 
   // A layer that has eroded away completely gets no letter.
   claim every layer in result.true_times { not history.is_lost_layer(events, layer) }
+  claim result.face.shows_every_layer()
+  claim result.face.names_tilts_by_layers()
 
   played = history.play(events)
   cells = played.flat_map(in_view)
@@ -103,11 +130,27 @@ pub fn expose(events: [Event], edit rng: random.Rng) -> Exposure {
     history.lost_layer_is_gone(events, rock)
   }
 
+  prove every cell in cells { is_in_frame(cell.shape) }
+  prove every time in 0..events.size {
+    if events[time] is :deposit(_) { not history.has_cut(cells, time) }
+  } by {
+    history.layers_cut_nothing(events, time)
+  }
+
   joints = find_joints(cells)
 
   var times = List<Time>()
   for time in 0..events.size {
+    invariant every each in times { each < time }
+    invariant every i in 0..times.size {
+      every j in 0..i { times[i] != times[j] }
+    }
+
     invariant every layer in times { not history.is_lost_layer(events, layer) }
+
+    invariant every each in times {
+      each < events.size and (events[each] is not :deposit(_) or history.has_rock(cells, each))
+    }
 
     is_rock = cells.any(cell => cell.made_by == time)
     is_surface = joints.any(joint => {
@@ -118,6 +161,11 @@ pub fn expose(events: [Event], edit rng: random.Rng) -> Exposure {
   }
 
   rng.shuffle(edit times)
+  prove every i in 0..times.size {
+    every j in 0..i { times[i] != times[j] }
+  }
+
+  prove every i, time in times { times.find(time) == i }
   face = Face {
     kinds: times.map(time => kind_of(events, times, time)),
     bodies: find_bodies(cells, joints, times),
@@ -129,9 +177,13 @@ pub fn expose(events: [Event], edit rng: random.Rng) -> Exposure {
 }
 
 fn in_view(cell: Cell) -> List<Cell> {
-  inside = cell.shape.within(Span(0, width)) else return []
-  inside.above(Line.level(0))
-    .flat_map(shape => shape.below(Line.level(height)))
+  claim every part in result {
+    is_in_frame(part.shape) and part.made_by == cell.made_by and part.top_cut_by == cell.top_cut_by
+  }
+
+  inside = cell.shape.within(frame_span) else return []
+  inside.above(frame_bottom)
+    .flat_map(shape => shape.below(frame_top))
     .map(shape => Cell { ..cell, shape })
 }
 
@@ -206,6 +258,13 @@ fn joined(pieces: [Seam]) -> List<Seam> {
 }
 
 fn find_bodies(cells: [Cell], joints: [Joint], times: [Time]) -> List<Body> {
+  proved require every cell in cells { is_in_frame(cell.shape) }
+  claim every cell in cells {
+    if cell.made_by is some(time) {
+      any body in result { times.find(time) == body.rock and body.is_in_view() }
+    }
+  }
+
   var groups = graph.UnionFind.new()
   for joint in joints {
     (lower, upper) = (cells[joint.lower], cells[joint.upper])
@@ -222,10 +281,20 @@ fn find_bodies(cells: [Cell], joints: [Joint], times: [Time]) -> List<Body> {
     }
   }
 
-  var bodies = Map<Size, Body>()
+  var bodies = Map<(Letter, Size), Body>()
   for at, cell in cells {
+    invariant every key, body in bodies {
+      body.rock == key.0 and body.shapes.size > 0 and is_in_frame(body.shapes[0])
+    }
+
+    invariant every done in cells[..at] {
+      if done.made_by is some(time) {
+        any key, _ in bodies { times.find(time) == key.0 }
+      }
+    }
+
     rock = letter_at(times, cell.made_by else continue)
-    bodies.get_or_insert(groups.find(at), Body { rock, shapes: [] }).shapes.push(cell.shape)
+    bodies.get_or_insert((rock, groups.find(at)), Body { rock, shapes: [] }).shapes.push(cell.shape)
   }
 
   bodies.values().sorted_by(body => body.rock)

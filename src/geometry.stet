@@ -174,6 +174,14 @@ pub fn Trapezoid.within(self, span: Span) -> Trapezoid? {
   Trapezoid { ..self, span: try @span.overlap(span) }
 }
 
+pub spec fn Trapezoid.is_between(self, floor: Line, ceiling: Line, span: Span) -> Bool {
+  every x: Ratio {
+    if @span.has(x) {
+      span.has(x) and not floor.is_above(@floor, x) and not @ceiling.is_above(ceiling, x)
+    }
+  }
+}
+
 // Whether any of the shape is lower than the line, within the span.
 pub spec fn Trapezoid.reaches_below(self, line: Line, span: Span) -> Bool {
   any x: Ratio { @span.has(x) and span.has(x) and line.is_above(@floor, x) }
@@ -181,6 +189,7 @@ pub spec fn Trapezoid.reaches_below(self, line: Line, span: Span) -> Bool {
 
 pub fn Trapezoid.below(self, line: Line) -> List<Trapezoid> {
   claim result.is_empty() or @reaches_below(line, @span)
+  claim every part in result { part.is_between(@floor, line, @span) }
 
   proof has_some_area(self)
   if line == @ceiling { return [self] }
@@ -196,6 +205,8 @@ pub fn Trapezoid.below(self, line: Line) -> List<Trapezoid> {
 }
 
 pub fn Trapezoid.above(self, line: Line) -> List<Trapezoid> {
+  claim every part in result { part.is_between(line, @ceiling, @span) }
+
   if line == @floor { return [self] }
   kept = @span.where_above(@ceiling, line) else return []
   var parts = List<Trapezoid>()

@@ -77,11 +77,11 @@ pub proof fn lost_layer_is_gone(events: [Event], layer: Time) {
   }
 }
 
-spec fn has_rock(cells: [Cell], rock: Time) -> Bool {
+pub spec fn has_rock(cells: [Cell], rock: Time) -> Bool {
   any cell in cells { cell.made_by == rock }
 }
 
-spec fn has_cut(cells: [Cell], cut: Time) -> Bool {
+pub spec fn has_cut(cells: [Cell], cut: Time) -> Bool {
   any cell in cells { cell.top_cut_by == cut }
 }
 

@@ -36,6 +36,9 @@ pub type Puzzle {
 }
   claim every clue in @conclusions { clue.is_plain() }
 
+  // Every layer that's asked about is there to be seen.
+  claim @face.shows_every_layer() and @face.names_tilts_by_layers()
+
   // The conclusions are about the sheet's own letters, and never contradict one another.
   claim every clue in @conclusions {
     clue.fact.older < @face.kinds.size and clue.fact.younger < @face.kinds.size

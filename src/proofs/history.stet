@@ -8,7 +8,7 @@ proof fn eroded_rock_is_gone(events: [Event], time: Time, layer: Time) {
   if time < events.size - 1 { eroded_rock_is_gone(events[..events.size - 1], time, layer) }
 }
 
-proof fn layers_cut_nothing(events: [Event], layer: Time) {
+pub proof fn layers_cut_nothing(events: [Event], layer: Time) {
   require events.size <= Size.max_items(), layer >= events.size or events[layer] is :deposit(_)
   claim if play(events) returns cells { not has_cut(cells, layer) }
 
