@@ -45,7 +45,12 @@ pub type Puzzle {
   }
   claim order.is_possible(@conclusions.map(clue => clue.fact))
 
-pub fn Puzzle.new(code: Code) -> Puzzle { search(code).puzzle }
+// With no ports, nothing but the code can choose the cliff.
+pub fn Puzzle.new(code: Code) -> Puzzle uses nothing {
+  claim result.code == code
+
+  search(code).puzzle
+}
 
 pub fn Puzzle.facts(self) -> List<Fact> { @conclusions.map(clue => clue.fact) }
 
