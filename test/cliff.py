@@ -2,6 +2,7 @@
 
 A place is a complex number, in decimeters across and up from the picture's lower left corner.
 """
+import cmath
 import math
 import re
 from xml.etree import ElementTree
@@ -60,6 +61,14 @@ class Segment:
         return abs(offset - min(self.length, max(0, offset.real)))
 
 
+def degrees_between(a, b):
+    return abs(math.degrees(cmath.phase(a.direction / b.direction)))
+
+
+def are_parallel(a, b):
+    return math.radians(degrees_between(a, b)) * min(a.length, b.length) < BLUR
+
+
 class Edge(Segment):
     """One stroke of the picture. It has no rocks if it's too small to tell what they are."""
 
@@ -93,20 +102,26 @@ def right_of(fault, at):
     return -fault.chord.rise_to(at) / fault.chord.direction.imag
 
 
-def runs(edges, may_join):
-    """Strings edges together end to end. At a fork, those with the same rock above them join."""
+def runs(edges):
+    """Strings edges together end to end. An erosion surface takes the fork that keeps the same rock
+    above it, and any other line goes straight on."""
+
+    def is_wavy(edge):
+        return edge.kind == "erosion surface"
+
+    def mismatch(joint):
+        a, b = joint
+        return a.above != b.above if is_wavy(a) else degrees_between(a, b)
+
     joints = [(a, b) for a in edges for b in edges if a is not b and abs(a.end - b.start) < 0.005]
     run_of = {edge: [edge] for edge in edges}
-    for a, b in sorted(joints, key=lambda joint: joint[0].above != joint[1].above):
+    for a, b in sorted(joints, key=mismatch):
         left, right = run_of[a], run_of[b]
-        if left is not right and left[-1] is a and right[0] is b and may_join(left, right):
+        is_straight = Segment(left[0].start, right[-1].end).distance(a.end) < BLUR
+        if left is not right and left[-1] is a and right[0] is b and (is_wavy(a) or is_straight):
             left += right
             run_of.update((edge, left) for edge in right)
     return [run for edge, run in run_of.items() if run[0] is edge]
-
-
-def is_straight(left, right):
-    return Segment(left[0].start, right[-1].end).distance(right[0].start) < BLUR
 
 
 class Cliff:
@@ -146,8 +161,8 @@ class Cliff:
 
     def follow_lines(self):
         self.lines = []
-        for kind, may_join in [("fault", is_straight), ("erosion surface", lambda *_: True)]:
-            for run in runs(self.edges_of(kind), may_join):
+        for kind in ["fault", "erosion surface"]:
+            for run in runs(self.edges_of(kind)):
                 line = Line(kind, run)
                 letters = [letter for at, letter in self.badges if line.distance(at) < BLUR]
                 [line.letter] = letters or [None]
@@ -159,16 +174,32 @@ class Cliff:
         for dike in self.letters("dike"):
             for side in (0, 1):
                 walls = [edge for edge in self.edges_of("contact") if edge.rocks[side] == dike]
-                self.lines += [Line("dike", run, dike) for run in runs(walls, is_straight)]
+                self.lines += [Line("dike", run, dike) for run in runs(walls)]
 
     def letters(self, *kinds):
         return [letter for letter, kind in self.kinds.items() if kind in kinds]
+
+    def noun(self, letter):
+        kind = self.kinds[letter]
+        return f"{self.titles[letter].lower() if kind == 'layer' else kind} {letter}"
+
+    def is_bedding(self, edge):
+        return edge.kind == "contact" and all(self.kinds.get(r) == "layer" for r in edge.rocks)
 
     def edges_of(self, kind):
         return [edge for edge in self.edges if edge.kind == kind]
 
     def lines_of(self, letter):
         return [line for line in self.lines if line.letter == letter]
+
+    def pieces_of(self, letter):
+        """An event's lines, and any with no letter that run the same way as one of those."""
+        lettered = self.lines_of(letter)
+        return lettered + [
+            line for line in self.lines_of(None)
+            if line.kind == self.kinds[letter] == "fault"
+            and any(are_parallel(line.chord, other.chord) for other in lettered)
+        ]
 
     def rock_at(self, at):
         """Rounding leaves hairline gaps between polygons, and a place in one goes to a neighbor."""

@@ -15,6 +15,9 @@ from cliff import BLUR, RING_RADIUS, SVG, Cliff, marks, right_of
 
 RARE = ["medium-132", "medium-302", "medium-579", "hard-261", "hard-412", "hard-741", "hard-846"]
 
+# These have a hairline gap under a letter, and a tiny stroke where two faults meet.
+RARE += ["medium-372", "hard-1419"]
+
 
 def rocks_around(cliff, at, radius):
     return {cliff.rock_at(at + cmath.rect(radius, 0.1 + n / 4)) for n in range(25)} - {None}
@@ -39,30 +42,90 @@ def check_position(position, rings):
         assert abs(10 * int(meters) - length) < 5.1
 
 
+def rests_on(cliff, older, younger, ring):
+    edge = edge_in(cliff, ring)
+    assert cliff.kinds[younger] == "layer" and edge.above == younger
+    if cliff.kinds[older] == "erosion surface":
+        assert edge.line.letter == older
+    else:
+        assert cliff.is_bedding(edge) and edge.below == older
+
+
+def cuts(cliff, older, younger, ring):
+    edge = edge_in(cliff, ring)
+    [line] = [line for line in cliff.lines_of(younger) if edge in line.edges]
+    assert older in edge.rocks
+    if line.kind == "erosion surface":
+        assert edge.below == older != edge.above
+    elif cliff.kinds[older] == "dike":
+        # Otherwise the dike might be the younger one, and have stopped there.
+        beside = [each for piece in cliff.pieces_of(younger) for each in piece.edges]
+        beside = [each for each in beside if each.length > 2 * RING_RADIUS - BLUR]
+        assert older in {each.below for each in beside} & {each.above for each in beside}
+        assert line.kind == "fault" or line.chord.length > edge.length + 2 * RING_RADIUS - BLUR
+
+
+def is_cut_off(cliff, older, younger, ring):
+    assert cliff.room(ring) > RING_RADIUS - BLUR
+    assert any(abs(end - ring) < BLUR for line in cliff.lines_of(older) for end in line.ends)
+    through = max(cliff.lines_of(younger), key=lambda line: line.reach_past(ring))
+    assert through.reach_past(ring) > RING_RADIUS - BLUR
+    if cliff.kinds[older] == cliff.kinds[younger] == "fault":
+        # Otherwise it might be the younger one, and have branched off there.
+        ends = [end for piece in cliff.pieces_of(older) for end in piece.ends]
+        sides = [through.chord.rise_to(end) for end in ends]
+        assert min(sides) < -1 and max(sides) > 1
+
+
+def is_tipped(cliff, older, younger, ring, like=None):
+    assert older in edge_in(cliff, ring).rocks
+
+
+def bevels(cliff, older, younger, ring, below, above):
+    assert edge_in(cliff, ring).line.letter == younger
+
+
+def is_stepped(cliff, older, younger, *rings):
+    left, right = (edge_in(cliff, ring) for ring in rings)
+    assert cliff.is_bedding(left) and cliff.is_bedding(right)
+    assert left.rocks == right.rocks and left.above == older
+    assert any(
+        right_of(fault, rings[0]) < 0 < right_of(fault, rings[1])
+        for fault in cliff.lines_of(younger)
+    )
+
+
+def runs_unbroken(cliff, older, younger, ring):
+    edge = edge_in(cliff, ring)
+    assert cliff.is_bedding(edge) and edge.below == younger
+    assert any(abs(right_of(fault, ring)) < 0.5 for fault in cliff.lines_of(older))
+
+
+REASONS = {
+    "{younger} rests on {older}": rests_on,
+    "{younger} cuts {older}": cuts,
+    "{older} is cut off by {younger}": is_cut_off,
+    "the base of {older} is no longer level": is_tipped,
+    "the base of {older} dips just as {layer} does": is_tipped,
+    "{younger} cuts tilted {layer}, and {layer} above it lacks that dip": bevels,
+    "the base of {older} is stepped across {younger}": is_stepped,
+    "the top of {younger} runs unbroken across the path of {older}": runs_unbroken,
+}
+
+
 def check_reason(cliff, older, younger, reason, rings):
-    if "is stepped" in reason:
-        left, right = (edge_in(cliff, ring) for ring in rings)
-        assert left.kind == right.kind == "contact"
-        assert left.rocks == right.rocks and left.above == older
-        assert any(
-            right_of(fault, rings[0]) < 0 < right_of(fault, rings[1])
-            for fault in cliff.lines_of(younger)
-        )
-        return
-
-    [ring] = rings
-    if "runs unbroken" in reason:
-        edge = edge_in(cliff, ring)
-        assert edge.kind == "contact" and edge.below == younger
-        assert any(abs(right_of(fault, ring)) < 0.5 for fault in cliff.lines_of(older))
-        return
-
-    for letter, side in [(older, -4j), (younger, 4j)]:
-        if letter in cliff.polygons:
-            assert letter in rocks_around(cliff, ring, 6)
-            assert "rests on" not in reason or cliff.rock_at(ring + side) == letter
-    for kind in ["fault", "erosion surface"]:
-        assert kind not in reason.lower() or any(edge.kind == kind for edge in cliff.edges_at(ring))
+    """The reason has to name the two events as the legend does, and be true of the picture."""
+    nouns = {
+        "older": cliff.noun(older),
+        "younger": cliff.noun(younger),
+        "layer": f"({'|'.join(map(cliff.noun, cliff.letters('layer')))})",
+    }
+    [(check_picture, layers)] = [
+        (check_picture, [noun[-1] for noun in found.groups()])
+        for words, check_picture in REASONS.items()
+        if (found := re.fullmatch(words.format(**nouns), reason[0].lower() + reason[1:]))
+    ]
+    check_picture(cliff, older, younger, *rings, *layers)
 
 
 def check_letters(cliff):
