@@ -40,6 +40,10 @@ def marks(page, shape):
     ]
 
 
+def letter_of(pattern_id):
+    return chr(ord("A") + int(pattern_id.removeprefix("rock-")))
+
+
 def unrippled(at):
     return at + 1.8j * math.sin((at.real + 60) * math.tau / 13)
 
@@ -51,6 +55,7 @@ class Segment:
         self.start, self.end = start, end
         self.length = abs(end - start)
         self.direction = (end - start) / self.length if self.length else 1
+        self.degrees = math.degrees(cmath.phase(self.direction))
 
     def rise_to(self, at):
         """How far a place is above the segment's line, measured square to it."""
@@ -62,7 +67,7 @@ class Segment:
 
 
 def degrees_between(a, b):
-    return abs(math.degrees(cmath.phase(a.direction / b.direction)))
+    return abs(a.degrees - b.degrees)
 
 
 def are_parallel(a, b):
@@ -70,15 +75,24 @@ def are_parallel(a, b):
 
 
 class Edge(Segment):
-    """One stroke of the picture. It has no rocks if it's too small to tell what they are."""
+    """One stroke of the picture."""
 
-    def __init__(self, cliff, kind, start, end):
+    def __init__(self, kind, start, end):
         super().__init__(start, end)
         self.kind, self.line = kind, None
-        middle, up = (start + end) / 2, self.direction * 0.5j * BLUR
+
+    def find_rocks(self, cliff):
+        """They're None if the stroke is too short, or a rock beside it too thin, to tell."""
+        middle, up = (self.start + self.end) / 2, self.direction * 0.5j * BLUR
+        can_tell = self.length > 0.5 and cliff.edges_at(middle) == [self]
         self.below, self.above = self.rocks = [
-            cliff.rock_at(middle + side) if self.length > 0.5 else None for side in (-up, up)
+            cliff.rock_at(middle + side) if can_tell else None for side in (-up, up)
         ]
+
+    def is_like(self, other):
+        if None in other.rocks:
+            return self.line is not None and other.line is self.line
+        return (other.kind, other.rocks) == (self.kind, self.rocks)
 
 
 class Line:
@@ -129,9 +143,14 @@ class Cliff:
         page = ElementTree.parse(file)
         self.read_legend(page)
         self.polygons = {
-            chr(ord("A") + int(found[1])): subpaths(path)
+            letter_of(found[1]): subpaths(path)
             for path in page.iter(SVG + "path")
-            if (found := re.fullmatch(r"url\(#rock-(\d+)\)", path.get("fill", "")))
+            if (found := re.fullmatch(r"url\(#(rock-\d+)\)", path.get("fill", "")))
+        }
+        self.pattern_dips = {
+            letter_of(pattern.get("id")): -float(turn[1])
+            for pattern in page.iter(SVG + "pattern")
+            if (turn := re.match(r"rotate\((.*?)\)", pattern.get("patternTransform")))
         }
 
         # The legend's badges are placed within their entries, so they seem to be off the picture.
@@ -145,7 +164,9 @@ class Cliff:
                 if kind == "erosion surface":
                     ends = [unrippled(end) for end in ends]
                 if ends[0] != ends[1]:
-                    self.edges.append(Edge(self, kind, *ends))
+                    self.edges.append(Edge(kind, *ends))
+        for edge in self.edges:
+            edge.find_rocks(self)
         self.follow_lines()
 
     def read_legend(self, page):
@@ -186,6 +207,11 @@ class Cliff:
     def is_bedding(self, edge):
         return edge.kind == "contact" and all(self.kinds.get(r) == "layer" for r in edge.rocks)
 
+    def bedding(self, layer):
+        """The contacts that show a layer's dip, longest first."""
+        edges = [edge for edge in self.edges if self.is_bedding(edge) and layer in edge.rocks]
+        return sorted(edges, key=lambda edge: -edge.length)
+
     def edges_of(self, kind):
         return [edge for edge in self.edges if edge.kind == kind]
 
@@ -221,10 +247,7 @@ class Cliff:
         """How far it's clear around a place. On an edge, any other kind of contact is in the way."""
         others = self.edges_of("ground")
         if edge:
-            others = [
-                other for other in self.edges
-                if other.kind != edge.kind or other.rocks not in (edge.rocks, [None, None])
-            ]
+            others = [other for other in self.edges if not edge.is_like(other)]
         return min(
             [at.real, WIDTH - at.real, at.imag]
             + [abs(badge - at) - BADGE_RADIUS for badge, _ in self.badges]

@@ -4,6 +4,7 @@
 An argument sets how many seeds to try at each level, beside the cliffs in RARE.
 """
 import cmath
+import math
 import os
 import re
 import subprocess
@@ -11,12 +12,15 @@ import sys
 from concurrent.futures import ProcessPoolExecutor
 from xml.etree import ElementTree
 
-from cliff import BLUR, RING_RADIUS, SVG, Cliff, marks, right_of
+from cliff import BLUR, RING_RADIUS, SVG, Cliff, Segment
+from cliff import are_parallel, degrees_between, marks, right_of
 
 RARE = ["medium-132", "medium-302", "medium-579", "hard-261", "hard-412", "hard-741", "hard-846"]
 
-# These have a hairline gap under a letter, and a tiny stroke where two faults meet.
-RARE += ["medium-372", "hard-1419"]
+# These have a hairline gap under a letter, a tiny stroke where two faults meet, and a thin wedge.
+RARE += ["medium-372", "hard-1419", "hard-166"]
+
+LEAST_DEGREES = 5  # A smaller angle would be hard to see.
 
 
 def rocks_around(cliff, at, radius):
@@ -29,6 +33,13 @@ def edge_in(cliff, ring):
     assert cliff.room(ring, edge) > RING_RADIUS - BLUR
     assert rocks_around(cliff, ring, 6.9) == set(edge.rocks)
     return edge
+
+
+def dip_of(cliff, layer):
+    """Returns a contact that's long enough to judge the layer's dip by."""
+    longest = cliff.bedding(layer)[0]
+    assert longest.length > 5 * RING_RADIUS - BLUR
+    return longest
 
 
 def check_position(position, rings):
@@ -63,6 +74,9 @@ def cuts(cliff, older, younger, ring):
         beside = [each for each in beside if each.length > 2 * RING_RADIUS - BLUR]
         assert older in {each.below for each in beside} & {each.above for each in beside}
         assert line.kind == "fault" or line.chord.length > edge.length + 2 * RING_RADIUS - BLUR
+    else:
+        # Otherwise the layer might have settled on it.
+        assert abs(line.chord.degrees - cliff.pattern_dips[older]) > LEAST_DEGREES
 
 
 def is_cut_off(cliff, older, younger, ring):
@@ -78,11 +92,18 @@ def is_cut_off(cliff, older, younger, ring):
 
 
 def is_tipped(cliff, older, younger, ring, like=None):
-    assert older in edge_in(cliff, ring).rocks
+    base, named = edge_in(cliff, ring), cliff.titles[younger]
+    assert cliff.kinds[younger] == "tilting" and named == (like or older)
+    assert cliff.is_bedding(base) and base.above == older
+    assert abs(base.degrees) > LEAST_DEGREES and are_parallel(base, dip_of(cliff, named))
 
 
 def bevels(cliff, older, younger, ring, below, above):
-    assert edge_in(cliff, ring).line.letter == younger
+    edge, dip = edge_in(cliff, ring), dip_of(cliff, below)
+    assert cliff.kinds[older] == "tilting" and cliff.kinds[younger] == "erosion surface"
+    assert edge.line.letter == younger and edge.rocks == [below, above]
+    assert abs(dip.degrees) > LEAST_DEGREES and are_parallel(dip, dip_of(cliff, cliff.titles[older]))
+    assert degrees_between(dip, dip_of(cliff, above)) > LEAST_DEGREES
 
 
 def is_stepped(cliff, older, younger, *rings):
@@ -139,6 +160,16 @@ def check_letters(cliff):
             assert {edge.kind for edge in cliff.edges_at(at)} == {cliff.kinds[letter]}
 
 
+def check_dips(cliff):
+    """Each layer has one dip, which its pattern follows, and the legend has a tilt for each dip."""
+    for layer in cliff.letters("layer"):
+        grain = Segment(0, cmath.rect(100, math.radians(cliff.pattern_dips[layer])))
+        assert all(are_parallel(edge, grain) for edge in cliff.bedding(layer))
+    dips = {cliff.pattern_dips[layer] for layer in cliff.letters("layer")} - {0}
+    named = [cliff.pattern_dips[cliff.titles[tilt]] for tilt in cliff.letters("tilting")]
+    assert sorted(named) == sorted(dips)
+
+
 def check(code):
     level, seed = code.split("-")
     command = [os.environ["PROGRAM"], "new", ".", "--level", level, "--seed", seed]
@@ -150,10 +181,11 @@ def check(code):
     for (place, _), (_, number) in zip(marks(key, "circle[@r='7']"), marks(key, "circle[@r='9']")):
         rings.setdefault(int(number), []).append(place)
 
-    part = "its letters"
+    part = "the sheet"
     try:
         cliff = Cliff(f"{code}.svg")
         check_letters(cliff)
+        check_dips(cliff)
         assert len(conclusions) == len(rings) >= 6
         for number, (older, younger, part, position) in enumerate(conclusions, 1):
             check_position(position, rings[number])
