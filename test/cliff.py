@@ -102,6 +102,7 @@ class Line:
         self.kind, self.edges, self.letter = kind, edges, letter
         self.ends = [edges[0].start, edges[-1].end]
         self.chord = Segment(*self.ends)
+        self.top = max(self.ends, key=lambda end: end.imag)
 
     def distance(self, at):
         return min(edge.distance(at) for edge in self.edges)

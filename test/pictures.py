@@ -110,6 +110,8 @@ def is_stepped(cliff, older, younger, *rings):
     left, right = (edge_in(cliff, ring) for ring in rings)
     assert cliff.is_bedding(left) and cliff.is_bedding(right)
     assert left.rocks == right.rocks and left.above == older
+    assert are_parallel(left, right) and abs(left.rise_to(rings[1])) > 2 * RING_RADIUS
+    assert cliff.kinds[younger] == "fault"
     assert any(
         right_of(fault, rings[0]) < 0 < right_of(fault, rings[1])
         for fault in cliff.lines_of(younger)
@@ -119,7 +121,12 @@ def is_stepped(cliff, older, younger, *rings):
 def runs_unbroken(cliff, older, younger, ring):
     edge = edge_in(cliff, ring)
     assert cliff.is_bedding(edge) and edge.below == younger
-    assert any(abs(right_of(fault, ring)) < 0.5 for fault in cliff.lines_of(older))
+    assert min(abs(end - ring) for end in [edge.start, edge.end]) > RING_RADIUS - BLUR
+    assert cliff.kinds[older] == "fault"
+    assert any(
+        abs(right_of(fault, ring)) < 0.5 and ring.imag > fault.top.imag - BLUR
+        for fault in cliff.lines_of(older)
+    )
 
 
 REASONS = {
