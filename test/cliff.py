@@ -57,6 +57,9 @@ class Segment:
         self.direction = (end - start) / self.length if self.length else 1
         self.degrees = math.degrees(cmath.phase(self.direction))
 
+    def places(self, count):
+        return [self.start + (self.end - self.start) * (n + 0.5) / count for n in range(count)]
+
     def rise_to(self, at):
         """How far a place is above the segment's line, measured square to it."""
         return ((at - self.start) / self.direction).imag
@@ -83,10 +86,10 @@ class Edge(Segment):
 
     def find_rocks(self, cliff):
         """They're None if the stroke is too short, or a rock beside it too thin, to tell."""
-        middle, up = (self.start + self.end) / 2, self.direction * 0.5j * BLUR
-        can_tell = self.length > 0.5 and cliff.edges_at(middle) == [self]
+        clear = (at for at in self.places(3) if cliff.edges_at(at) == [self])
+        at, up = next(clear, None) if self.length > 0.5 else None, self.direction * 0.5j * BLUR
         self.below, self.above = self.rocks = [
-            cliff.rock_at(middle + side) if can_tell else None for side in (-up, up)
+            None if at is None else cliff.rock_at(at + side) for side in (-up, up)
         ]
 
     def is_like(self, other):

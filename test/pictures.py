@@ -10,15 +10,18 @@ import re
 import subprocess
 import sys
 from concurrent.futures import ProcessPoolExecutor
+from itertools import combinations
 from xml.etree import ElementTree
 
+import orders
 from cliff import BLUR, RING_RADIUS, SVG, Cliff, Segment
 from cliff import are_parallel, degrees_between, marks, right_of
 
 RARE = ["medium-132", "medium-302", "medium-579", "hard-261", "hard-412", "hard-741", "hard-846"]
 
-# These have a hairline gap under a letter, a tiny stroke where two faults meet, and a thin wedge.
-RARE += ["medium-372", "hard-1419", "hard-166"]
+# These are hard to read back. They have a hairline gap under a letter, a tiny stroke where two
+# faults meet, a thin wedge of rock, and a fault that ends at the very middle of a dike's wall.
+RARE += ["medium-372", "hard-1419", "hard-166", "medium-2412"]
 
 LEAST_DEGREES = 5  # A smaller angle would be hard to see.
 
@@ -177,6 +180,27 @@ def check_dips(cliff):
     assert sorted(named) == sorted(dips)
 
 
+def check_answers(cliff, words, conclusions):
+    """The key settles all that the picture does, and lists each of the other pairs once."""
+    settled = orders.chained((older, younger) for older, younger, _, _ in conclusions)
+    missed = orders.shown(cliff) - settled
+    assert not missed, missed
+
+    sample = re.search(r"oldest first (.*?) Any order", words)[1].split()
+    assert sorted(sample) == sorted(cliff.kinds)
+    assert settled <= set(combinations(sample, 2))
+
+    listing = re.search(r"Either order is right (.*) What the contacts show", words)[1]
+    listed = [
+        (first[0].lower() + first[1:], second)
+        for first, others in re.findall(r"(\w[\w ]*) may come before or after: (.*?)\.", listing)
+        for second in others.split(", ")
+    ]
+    open_pairs = [pair for pair in combinations(sample, 2) if pair not in settled]
+    assert listed == [(cliff.noun(a), cliff.noun(b)) for a, b in open_pairs]
+    assert listed or listing == "None: the rock settles every pair."
+
+
 def check(code):
     level, seed = code.split("-")
     command = [os.environ["PROGRAM"], "new", ".", "--level", level, "--seed", seed]
@@ -197,6 +221,8 @@ def check(code):
         for number, (older, younger, part, position) in enumerate(conclusions, 1):
             check_position(position, rings[number])
             check_reason(cliff, older, younger, part, rings[number])
+        part = "the sample answer and the either-order list"
+        check_answers(cliff, words, conclusions)
     except Exception as error:
         raise AssertionError(f"{code}: {part}") from error
 
