@@ -2,6 +2,9 @@
 
 An order is a pair (older, younger). A line with no letter stands for itself.
 """
+from itertools import permutations
+
+from cliff import BLUR, RING_RADIUS, right_of
 
 
 def chained(orders):
@@ -58,7 +61,88 @@ def tilts(cliff):
                 yield tilt, event_of(cliff, edge.line)
 
 
+def faults(cliff):
+    return [(event_of(cliff, line), line) for line in cliff.lines if line.kind == "fault"]
+
+
+def is_plain(cliff, at, edge):
+    return cliff.room(at, edge) > RING_RADIUS + BLUR
+
+
+def could_have_stepped(cliff, left, right, known):
+    """The faults that could account for a step between two pieces of a contact."""
+    suspects = set()
+    for fault, line in faults(cliff):
+        sides = [right_of(line, left.end), right_of(line, right.start)]
+        if min(sides) < BLUR and max(sides) > -BLUR and (fault, left.above) not in known:
+            suspects.add(fault)
+    return suspects
+
+
+def steps(cliff, known):
+    for left, right in permutations(filter(cliff.is_bedding, cliff.edges), 2):
+        if left.rocks != right.rocks or min(left.length, right.length) < RING_RADIUS:
+            continue
+        for fault, line in faults(cliff):
+            if (
+                line.letter
+                and (left.above, fault) not in known
+                and abs(left.rise_to(right.start)) > 1
+                and right_of(line, left.end) < BLUR
+                and right_of(line, right.start) > -BLUR
+                and could_have_stepped(cliff, left, right, known) == {fault}
+                and all(
+                    any(is_plain(cliff, at, edge) for at in edge.places(round(2 * edge.length)))
+                    for edge in (left, right)
+                )
+            ):
+                yield left.above, fault
+
+
+def path_meets(line, segment):
+    """Where a segment's line meets a fault's path, or None."""
+    start, end = (segment.rise_to(end) for end in line.ends)
+    if abs(start - end) < BLUR:
+        return None
+    at = line.ends[0] + (line.ends[1] - line.ends[0]) * start / (start - end)
+    return at if at.imag > line.top.imag - BLUR else None
+
+
+def could_have_moved(cliff, line, up_to, known):
+    """The faults that could have moved a fault's path aside, on its way up to a place."""
+    surfaces = [each for each in cliff.lines if each.kind == "erosion surface"]
+    eroded_at = {
+        fault: piece.top.imag
+        for fault, piece in faults(cliff)
+        if any(surface.reach_past(piece.top) > BLUR for surface in surfaces)
+    }
+    return {
+        other
+        for other, piece in faults(cliff)
+        if other != line.letter
+        and (other, line.letter) not in known
+        and (at := path_meets(line, piece.chord))
+        and at.imag < min(up_to.imag, eroded_at.get(other, up_to.imag)) + BLUR
+    }
+
+
+def crossings(cliff, known):
+    for fault, line in faults(cliff):
+        for edge in filter(cliff.is_bedding, cliff.edges):
+            if (
+                line.letter
+                and (fault, edge.below) not in known
+                and (at := path_meets(line, edge))
+                and edge.distance(at) < BLUR
+                and is_plain(cliff, at, edge)
+                and not could_have_moved(cliff, line, at, known)
+            ):
+                yield fault, edge.below
+
+
 def shown(cliff):
-    """Every order between two letters that the picture shows, however faintly."""
-    orders = chained([*covers_and_cuts(cliff), *junctions(cliff), *tilts(cliff)])
-    return {order for order in orders if set(order) <= set(cliff.kinds)}
+    """Every order that a contact shows, however faintly, or that a fault's path shows plainly."""
+    known = chained([*covers_and_cuts(cliff), *junctions(cliff), *tilts(cliff)])
+    while more := {*steps(cliff, known), *crossings(cliff, known)}:
+        known = chained(known | more)
+    return known

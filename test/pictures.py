@@ -17,7 +17,12 @@ import orders
 from cliff import BLUR, RING_RADIUS, SVG, Cliff, Segment
 from cliff import are_parallel, degrees_between, marks, right_of
 
+# Paths date a fault on these,
 RARE = ["medium-132", "medium-302", "medium-579", "hard-261", "hard-412", "hard-741", "hard-846"]
+RARE += ["easy-112", "medium-128", "hard-305", "hard-1297"]
+
+# and nearly do on these.
+RARE += ["easy-120", "medium-54", "medium-77", "hard-203", "hard-598", "hard-2818"]
 
 # These are hard to read back. They have a hairline gap under a letter, a tiny stroke where two
 # faults meet, a thin wedge of rock, and a fault that ends at the very middle of a dike's wall.
@@ -114,7 +119,7 @@ def is_stepped(cliff, older, younger, *rings):
     assert cliff.is_bedding(left) and cliff.is_bedding(right)
     assert left.rocks == right.rocks and left.above == older
     assert are_parallel(left, right) and abs(left.rise_to(rings[1])) > 2 * RING_RADIUS
-    assert cliff.kinds[younger] == "fault"
+    assert orders.could_have_stepped(cliff, left, right, orders.shown(cliff)) == {younger}
     assert any(
         right_of(fault, rings[0]) < 0 < right_of(fault, rings[1])
         for fault in cliff.lines_of(younger)
@@ -127,7 +132,9 @@ def runs_unbroken(cliff, older, younger, ring):
     assert min(abs(end - ring) for end in [edge.start, edge.end]) > RING_RADIUS - BLUR
     assert cliff.kinds[older] == "fault"
     assert any(
-        abs(right_of(fault, ring)) < 0.5 and ring.imag > fault.top.imag - BLUR
+        abs(right_of(fault, ring)) < 0.5
+        and ring.imag > fault.top.imag - BLUR
+        and not orders.could_have_moved(cliff, fault, ring, orders.shown(cliff))
         for fault in cliff.lines_of(older)
     )
 
@@ -183,7 +190,7 @@ def check_dips(cliff):
 def check_answers(cliff, words, conclusions):
     """The key settles all that the picture does, and lists each of the other pairs once."""
     settled = orders.chained((older, younger) for older, younger, _, _ in conclusions)
-    missed = orders.shown(cliff) - settled
+    missed = {order for order in orders.shown(cliff) - settled if set(order) <= set(cliff.kinds)}
     assert not missed, missed
 
     sample = re.search(r"oldest first (.*?) Any order", words)[1].split()
