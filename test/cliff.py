@@ -87,7 +87,7 @@ class Edge(Segment):
     def find_rocks(self, cliff):
         """They're None if the stroke is too short, or a rock beside it too thin, to tell."""
         clear = (at for at in self.places(3) if cliff.edges_at(at) == [self])
-        at, up = next(clear, None) if self.length > 0.5 else None, self.direction * 0.5j * BLUR
+        at, up = next(clear, None), self.direction * 0.5j * BLUR
         self.below, self.above = self.rocks = [
             None if at is None else cliff.rock_at(at + side) for side in (-up, up)
         ]
@@ -198,8 +198,9 @@ class Cliff:
         # Where two dikes touch, the edge is in a wall of each, but only one of those carries on.
         for dike in self.letters("dike"):
             for side in (0, 1):
-                walls = [edge for edge in self.edges_of("contact") if edge.rocks[side] == dike]
-                self.lines += [Line("dike", run, dike) for run in runs(walls)]
+                edges = [e for e in self.edges_of("contact") if e.rocks[side] in (dike, None)]
+                walls = [run for run in runs(edges) if any(edge.rocks[side] for edge in run)]
+                self.lines += [Line("dike", wall, dike) for wall in walls]
 
     def letters(self, *kinds):
         return [letter for letter, kind in self.kinds.items() if kind in kinds]
@@ -248,7 +249,7 @@ class Cliff:
         return [edge for edge in self.edges if edge.distance(at) < BLUR]
 
     def room(self, at, edge=None):
-        """How far it's clear around a place. On an edge, any other kind of contact is in the way."""
+        """How far it's clear around a place. On an edge, any other contact is in the way."""
         others = self.edges_of("ground")
         if edge:
             others = [other for other in self.edges if not edge.is_like(other)]

@@ -1,7 +1,8 @@
 #!/usr/bin/env python3
 """Checks the sentences of saved keys against the shapes in the student's SVG.
 
-An argument sets how many seeds to try at each level, beside the cliffs in RARE.
+An argument sets how many of the first seeds to try at each level. It tries as many again from all
+over the range that `new` picks from, and the cliffs in RARE.
 """
 import cmath
 import math
@@ -24,9 +25,9 @@ RARE += ["easy-112", "medium-128", "hard-305", "hard-1297"]
 # and nearly do on these.
 RARE += ["easy-120", "medium-54", "medium-77", "hard-203", "hard-598", "hard-2818"]
 
-# These are hard to read back. They have a hairline gap under a letter, a tiny stroke where two
-# faults meet, a thin wedge of rock, and a fault that ends at the very middle of a dike's wall.
-RARE += ["medium-372", "hard-1419", "hard-166", "medium-2412"]
+# These are hard to read back. They have a hairline gap under a letter, a thin wedge of rock, a
+# fault that ends at the very middle of a dike's wall, and tiny strokes where lines meet.
+RARE += ["medium-372", "hard-166", "medium-2412", "hard-1419", "hard-976011"]
 
 LEAST_DEGREES = 5  # A smaller angle would be hard to see.
 
@@ -110,7 +111,8 @@ def bevels(cliff, older, younger, ring, below, above):
     edge, dip = edge_in(cliff, ring), dip_of(cliff, below)
     assert cliff.kinds[older] == "tilting" and cliff.kinds[younger] == "erosion surface"
     assert edge.line.letter == younger and edge.rocks == [below, above]
-    assert abs(dip.degrees) > LEAST_DEGREES and are_parallel(dip, dip_of(cliff, cliff.titles[older]))
+    assert abs(dip.degrees) > LEAST_DEGREES
+    assert are_parallel(dip, dip_of(cliff, cliff.titles[older]))
     assert degrees_between(dip, dip_of(cliff, above)) > LEAST_DEGREES
 
 
@@ -169,7 +171,8 @@ def check_reason(cliff, older, younger, reason, rings):
 def check_letters(cliff):
     """Each event in the legend but a tilt is drawn, under its own letter, and nothing else is."""
     assert set(cliff.polygons) == set(cliff.letters("layer", "dike"))
-    assert {letter for _, letter in cliff.badges} == set(cliff.kinds) - set(cliff.letters("tilting"))
+    lettered = {letter for _, letter in cliff.badges}
+    assert lettered == set(cliff.kinds) - set(cliff.letters("tilting"))
     for at, letter in cliff.badges:
         if letter in cliff.polygons:
             assert cliff.rock_at(at) == letter
@@ -208,6 +211,12 @@ def check_answers(cliff, words, conclusions):
     assert listed or listing == "None: the rock settles every pair."
 
 
+def picture_in(file):
+    """The rock, its lines and its letters, up to a sheet's legend or a key's rings."""
+    with open(file) as page:
+        return re.search(r"<defs>.*?(?=<text x=|<g fill='none')", page.read(), re.DOTALL)[0]
+
+
 def check(code):
     level, seed = code.split("-")
     command = [os.environ["PROGRAM"], "new", ".", "--level", level, "--seed", seed]
@@ -224,6 +233,7 @@ def check(code):
         cliff = Cliff(f"{code}.svg")
         check_letters(cliff)
         check_dips(cliff)
+        assert picture_in(f"{code}-key.svg") == picture_in(f"{code}.svg")
         assert len(conclusions) == len(rings) >= 6
         for number, (older, younger, part, position) in enumerate(conclusions, 1):
             check_position(position, rings[number])
@@ -235,7 +245,8 @@ def check(code):
 
 
 if __name__ == "__main__":
-    seeds = range(int(sys.argv[1]) if sys.argv[1:] else 40)
+    count = int(sys.argv[1]) if sys.argv[1:] else 40
+    seeds = [*range(count), *range(999_999, count, -1_000_000 // count)]
     codes = RARE + [f"{level}-{seed}" for level in ["easy", "medium", "hard"] for seed in seeds]
     with ProcessPoolExecutor(4) as pool:
         list(pool.map(check, dict.fromkeys(codes)))
