@@ -97,6 +97,16 @@ test "new saves a sheet and its key" with scenarios {
   })
 }
 
+test "new replaces the files of the same code, and no others" with scenarios {
+  with_tool(() => {
+    for name in ["easy-1", "easy-1-key", "easy-2"] { write_file("exam/{name}.svg", "old") }
+    expect run_command("new exam --level easy --seed 1").exit_code == 0
+    expect read_file("exam/easy-1.svg") == run_command("sheet easy-1").stdout
+    expect read_file("exam/easy-1-key.svg") is some(page) and page.contains("Key to cliff easy-1")
+    expect read_file("exam/easy-2.svg") == "old"
+  })
+}
+
 test "with no seed, each cliff is a new one" with scenarios {
   with_tool(() => {
     first = run_command("new exam").stdout

@@ -14,6 +14,8 @@ expect verdict("AB") == :missing(2)
 expect verdict("ABCB") == :repeated(1)
 expect verdict("ABCZ") == :unknown(25)
 
+expect parse(each("a z B", "A\tZ\tb", "a;z;b", "A-Z-B", " a, z -b; ")) == [0, 25, 1]
+
 // An arrow could mean "older" or "younger", so it isn't guessed at.
 expect parse("A>B") is none
 expect parse("A1") is none

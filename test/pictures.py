@@ -29,6 +29,13 @@ RARE += ["easy-120", "medium-54", "medium-77", "hard-203", "hard-598", "hard-281
 # fault that ends at the very middle of a dike's wall, and tiny strokes where lines meet.
 RARE += ["medium-372", "hard-166", "medium-2412", "hard-1419", "hard-976011"]
 
+# README.md's table: events, faults and dikes, buried erosion surfaces, and tilts.
+LEVELS = {
+    "easy": (range(7, 10), 1, 1, [0, 1]),
+    "medium": (range(11, 14), 3, 1, [0, 1]),
+    "hard": (range(15, 19), 4, 2, [1, 2]),
+}
+
 LEAST_DEGREES = 5  # A smaller angle would be hard to see.
 
 
@@ -168,6 +175,12 @@ def check_reason(cliff, older, younger, reason, rings):
     check_picture(cliff, older, younger, *rings, *layers)
 
 
+def check_level(cliff, events, cuts, surfaces, tilts):
+    assert len(cliff.kinds) in events and len(cliff.letters("fault", "dike")) == cuts
+    assert len(cliff.letters("erosion surface")) == surfaces
+    assert len(cliff.letters("tilting")) in tilts
+
+
 def check_letters(cliff):
     """Each event in the legend but a tilt is drawn, under its own letter, and nothing else is."""
     assert set(cliff.polygons) == set(cliff.letters("layer", "dike"))
@@ -208,6 +221,7 @@ def check_answers(cliff, words, conclusions):
     ]
     open_pairs = [pair for pair in combinations(sample, 2) if pair not in settled]
     assert listed == [(cliff.noun(a), cliff.noun(b)) for a, b in open_pairs]
+    assert all({*pair} & {*cliff.letters("fault", "dike")} for pair in open_pairs)
     assert listed or listing == "None: the rock settles every pair."
 
 
@@ -231,6 +245,7 @@ def check(code):
     part = "the sheet"
     try:
         cliff = Cliff(f"{code}.svg")
+        check_level(cliff, *LEVELS[level])
         check_letters(cliff)
         check_dips(cliff)
         assert picture_in(f"{code}-key.svg") == picture_in(f"{code}.svg")
@@ -247,6 +262,6 @@ def check(code):
 if __name__ == "__main__":
     count = int(sys.argv[1]) if sys.argv[1:] else 40
     seeds = [*range(count), *range(999_999, count, -1_000_000 // count)]
-    codes = RARE + [f"{level}-{seed}" for level in ["easy", "medium", "hard"] for seed in seeds]
+    codes = RARE + [f"{level}-{seed}" for level in LEVELS for seed in seeds]
     with ProcessPoolExecutor(4) as pool:
         list(pool.map(check, dict.fromkeys(codes)))
