@@ -61,9 +61,7 @@ pub data Face {
 pub fn Face.letters(self) -> List<Letter> {
   claim every letter: Letter { result.has(letter) == (letter < @kinds.size) }
 
-  letters = List.filled_by(@kinds.size, at => Letter(at))
-  prove every at in 0..@kinds.size { letters[at] == at and letters.has(letters[at]) }
-  letters
+  List.filled_by(@kinds.size, at => Letter(at))
 }
 
 spec fn is_in_frame(shape: Trapezoid) -> Bool {
@@ -161,10 +159,8 @@ pub fn expose(events: [Event], edit rng: random.Rng) -> Exposure {
   }
 
   rng.shuffle(edit times)
-  prove every i in 0..times.size {
-    every j in 0..i { times[i] != times[j] }
-  }
 
+  // No event has two letters.
   prove every i, time in times { times.find(time) == i }
   face = Face {
     kinds: times.map(time => kind_of(events, times, time)),

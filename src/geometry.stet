@@ -229,7 +229,6 @@ pub fn Trapezoid.slid(self, plane: Line, heave: Int) -> Trapezoid {
     if span.has(x) { ceiling.is_above(floor, x) }
   } by {
     prove @span.has(x.minus(heave))
-    prove @ceiling.is_above(@floor, x.minus(heave))
   }
 
   Trapezoid { span, floor, ceiling }

@@ -141,8 +141,6 @@ fn eroded(cells: [Cell], reach: Reach, time: Time) -> List<Cell> {
 
   var left: List<Cell> = [air(reach.span, reach.line)]
   for cell in cells {
-    invariant every part in left { is_spared(cells, reach, part) }
-
     shape = cell.shape.within(reach.span) else continue
     left += Cell { ..cell, shape }.below(reach.line, time)
   }

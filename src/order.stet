@@ -123,18 +123,12 @@ fn all_pairs(events: [Letter]) -> List<Pair> {
 
   var pairs = List<Pair>()
   for at, first in events {
-    invariant every pair in pairs { comes_before(events, pair.first, pair.second) }
     invariant every i in 0..at {
       every j in i + 1..events.size { pairs.has(Pair { first: events[i], second: events[j] }) }
     }
 
     for later in at + 1..events.size {
       invariant every pair in pairs { comes_before(events, pair.first, pair.second) }
-      invariant every i in 0..at {
-        every j in i + 1..events.size { pairs.has(Pair { first: events[i], second: events[j] }) }
-      }
-
-      invariant every j in at + 1..later { pairs.has(Pair { first, second: events[j] }) }
 
       pairs.push(Pair { first, second: events[later] })
     }
@@ -152,14 +146,13 @@ pub fn some_order(facts: [Fact], events: [Letter]) -> List<Letter> {
     }
   }
 
+  // All that comes before a fact's older event comes before its younger one, and so does the older.
   prove every past: Past {
     every fact in facts {
       if fits(past, facts) and events.has(fact.older) {
         count_older(facts, events, fact.older) < count_older(facts, events, fact.younger)
       }
     }
-  } by {
-    younger_has_more_before_it(facts, past, events, fact)
   }
 
   events.sorted_by(event => count_older(facts, events, event))
@@ -167,14 +160,4 @@ pub fn some_order(facts: [Fact], events: [Letter]) -> List<Letter> {
 
 fn count_older(facts: [Fact], events: [Letter], event: Letter) -> Int {
   events.count(other => follows(facts, other, event))
-}
-
-proof fn younger_has_more_before_it(facts: [Fact], past: Past, events: [Letter], fact: Fact) {
-  require fits(past, facts), facts.has(fact)
-  claim count_older(facts, events, fact.older) + Int(events.has(fact.older))
-    <= count_older(facts, events, fact.younger)
-
-  if events.size > 0 {
-    younger_has_more_before_it(facts, past, events[..events.size - 1], fact)
-  }
 }

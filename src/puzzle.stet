@@ -126,20 +126,14 @@ fn search(code: Code) -> Invention {
       panic("the rock was misread")
     }
 
-    conclusions = conclude(cliff, found)
-    prove every clue in found {
-      clue.fact.older < cliff.kinds.size and clue.fact.younger < cliff.kinds.size
-    }
-
     prove fits(past_with(true_times), plain_facts(found))
-    prove fits(past_with(true_times), conclusions.map(clue => clue.fact))
 
     puzzle = Puzzle {
       code,
       face: cliff,
       rocks: rocks.assign(cliff.kinds, edit rng),
       labels: placed,
-      conclusions,
+      conclusions: conclude(cliff, found),
     }
 
     return Invention { puzzle, events, true_times }

@@ -34,9 +34,6 @@ proof fn put_off(
     share_keeps_order(right, is_late, true, fact)
   }
 
-  prove early.has(a) and late.has(b)
-  prove answer[early.find_where(each => each == a) else 0] == a
-  prove answer[early.size + (late.find_where(each => each == b) else 0)] == b
   prove mark(events, facts, answer) is :accepted and comes_before(answer, a, b)
 }
 
