@@ -40,31 +40,59 @@ it's in line but a dike or the canyon interrupts it at the path, or if another f
 the step or moved the path. Dikes have no paths.
 
 ## What's proved
-These take the contacts that were read from the face as given.
+**About the key.** These take the contacts that were read from the face as given. They stop at the
+letters and pairs that the key is worded from.
 - The key only cites contacts that were found, and that were measured as plain to see.
 - Its conclusions allow exactly the histories that all of the plain contacts allow.
 - One event is taken to precede another only if it does in every such history. Otherwise, if any
   history fits, one has them the other way around.
 - An answer is accepted exactly when it lists each event once and reverses no conclusion. So every
-  order in which the events could have happened is accepted.
+  order in which the events could have happened is accepted, and none is that reverses two events
+  which a chain of conclusions joins.
+- The sample answer is accepted.
+- A pair is on the either-order list exactly when one accepted answer has it one way around, and
+  another has it the other way.
+
+The last two need conclusions that don't contradict one another, which the first check below ensures.
+
+**About eroded layers.** These take the polygons to be where the history put them, and stop at the
+face that the sheet is drawn from.
+- If an erosion cuts at least as deep as all that's left of a layer, that layer gets no letter,
+  whatever happens afterward.
+- Each layer that has a letter, or that a tilt is named by, has a polygon inside the picture's frame.
+- Every polygon has some area, even where a cut runs exactly along a contact.
+
+**About codes.** A puzzle carries the code that it was made from, and nothing else goes into it, such
+as the time or a file. That's true of any one build. That two builds agree is only tested.
 
 ## What's checked on every run
-- No contact on the chosen cliff was read in a way that goes against its true history.
+- No contact on the chosen cliff was read in a way that goes against its true history. If one was,
+  the command stops without making a sheet or a key.
 - Each event but a tilt has its letter on the picture, and no order hangs on a faint contact. A cliff
   that fails this is passed over. A faint step or crossing on a fault's path only leaves its order
   open.
 
 ## What's only tested
-- The polygons, against a model that follows single points back through the history.
-- Finding and measuring the contacts, and that a layer which has eroded away gets no letter.
+- Where the polygons go, against a model that follows single points back through the history.
+- Finding and measuring the contacts.
 - Finding steps and unbroken contacts on faults' paths, and ruling out other faults. A test walks
   along each contact by itself, to see that the key misses none.
-- The drawing, and the key's words, with its sample answer and its list of either-order pairs. A
-  script checks the key's conclusions against the shapes in the saved SVG.
+- The drawing, the legend and the key's words. test/pictures.py reads about 260 saved sheets back
+  from their SVG, and checks each key against its picture in two ways:
+  - Each ring shows what its sentence says: which event covers or cuts which, the dips behind a tilt,
+    or a contact that's out of line or unbroken, with no other fault to account for it.
+  - It works the sheet without the key, and has to find no order for any either-order pair. It
+    follows the same rules as the program, so it wouldn't find one that takes a longer argument.
 - Reading an answer's letters, and that the commands pass the right cliff to the proved parts.
-- That a fair cliff is always found, and that a code always gives the same one.
+- That a fair cliff is always found.
+- That codes keep their meaning. test/codes.sh pins 500 sheets and keys of each level, from all over
+  the seeds that `new` picks, and 63 sheets with small seeds. It would miss a change to one in a
+  hundred of a level's cliffs about once in 150 tries, but one in a thousand more often than not.
 
 ## The code
 In src/, `invent` makes a history, `history` applies it to `geometry`'s exact polygons, and `face`
 keeps what's in view. `traces`, `labels` and `clues` read the face, and `order` and `marking` reason
 from the clues. `puzzle` picks a fair cliff, which `picture`, `sheet`, `key` and `key_page` present.
+The claims are beside the code, and src/proofs/ has their longer lemmas.
+
+In test/, cliff.py reads a sheet's SVG and orders.py works the sheet, both for pictures.py.
