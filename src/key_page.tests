@@ -12,3 +12,19 @@ test "each conclusion has a ring, or two for a step, and no number hides a lette
   expect draw(made).count("<circle r='7'/>") == made.conclusions.size + steps
   expect tag_places(made).all(place => labels.clearance(made.labels, place) >= 6.0)
 }
+
+// A number's radius is 9, a letter's is 10, and a ring's is 8 to the outside of its line.
+fn expect_nothing_covered(numbers: [Point], rings: [Point], letters: [Point]) {
+  for index, at in numbers {
+    expect letters.all(letter => (letter - at).length() >= 19.0)
+    expect rings.all(ring => (ring - at).length() >= 17.0)
+    expect numbers[..index].all(other => (other - at).length() >= 18.0)
+  }
+}
+
+test "no number covers a letter, a ring or another number on a crowded key" {
+  code = each("hard-14080", "hard-23307", "hard-17206", "hard-37217")
+  made = Puzzle(Code.read(code) else panic("not a code"))
+  rings = ringed_places(made).map(ringed => ringed.at)
+  expect_nothing_covered(tag_places(made), rings, made.labels.map(label => label.at))
+}
