@@ -59,12 +59,15 @@ fn ringed_places(made: Puzzle) -> List<Ringed> {
   ringed
 }
 
-// Puts each number beside its contact, on the side that's farthest from everything else.
 fn tag_places(made: Puzzle) -> List<Point> {
-  spots = ringed_places(made).map(ringed => ringed.at)
+  places_beside(ringed_places(made).map(ringed => ringed.at), made.labels.map(label => label.at))
+}
+
+// Puts each number beside its contact, on the side that's farthest from everything else.
+fn places_beside(spots: [Point], letters: [Point]) -> List<Point> {
   var places = List<Point>()
   for spot in spots {
-    var taken = made.labels.map(label => label.at) + spots.filter(other => other != spot)
+    var taken = letters + spots.filter(other => other != spot)
     taken.extend(places)
     around = List.filled_by(16, step => {
       angle = F64(step) * tau / 16.0

@@ -28,3 +28,21 @@ test "no number covers a letter, a ring or another number on a crowded key" {
   rings = ringed_places(made).map(ringed => ringed.at)
   expect_nothing_covered(tag_places(made), rings, made.labels.map(label => label.at))
 }
+
+// As near the frame as a ring can be, and close enough together to get in each other's way.
+type Inset = Int where 7 <= it <= 70
+type Huddle = List<(Inset, Inset)> where it.size <= 5
+
+test "nor does one where rings and letters are packed into a corner" (
+  some_rings: Huddle,
+  some_letters: Huddle,
+) {
+  rings = some_rings.map(((x, y)) => svg.point(x, y))
+  letters = some_letters.map(((x, y)) => svg.point(x, y))
+  numbers = places_beside(rings, letters)
+  expect numbers.size == rings.size
+  expect_nothing_covered(numbers, rings, letters)
+
+  // The scale's own numbers are just outside the frame.
+  expect numbers.all(at => at.x >= 1.0 and at.y >= 1.0)
+}
