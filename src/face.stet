@@ -41,8 +41,7 @@ pub fn Segment.places(self, gap: F64) -> List<Point> {
 }
 
 pub fn Segment.distance(self, at: Point) -> F64 {
-  (along, offset) = (@end() - @start(), at - @start())
-  (offset - along.scale((offset.dot(along) / along.length_squared()).clamp(0.0, 1.0))).length()
+  geometry.distance_to_stroke(at, @start(), @end())
 }
 
 // A straight stretch where rock meets rock. `surface` is the fault or erosion surface there.

@@ -7,6 +7,11 @@ import vectors { Vec2 }
 // A place for drawing or measuring, in decimeters both ways, with y upward.
 pub type Point = Vec2<F64>
 
+pub fn distance_to_stroke(at: Point, start: Point, end: Point) -> F64 {
+  (along, offset) = (end - start, at - start)
+  (offset - along.scale((offset.dot(along) / along.length_squared()).clamp(0.0, 1.0))).length()
+}
+
 pub const millimeters_per_decimeter = 100
 
 // This is kept in lowest terms, so that `==` compares values.

@@ -9,8 +9,10 @@ import ./key
 import ./picture { left }
 import ./puzzle { Puzzle }
 import ./svg
+import ./labels
 
 const red = "#b3141c"
+const ring_radius = 7.0
 const row_height = 21
 const characters_per_row = 118.0
 
@@ -63,33 +65,68 @@ fn tag_places(made: Puzzle) -> List<Point> {
   places_beside(ringed_places(made).map(ringed => ringed.at), made.labels.map(label => label.at))
 }
 
-// Puts each number beside its contact, on the side that's farthest from everything else.
+// A number's place, and the contact that its leader runs to.
+data Callout { spot: Point, at: Point }
+
+// This is a letter's radius and a number's. Rings and numbers are smaller than letters.
+const least_gap = labels.radius + 9.0
+
+// Puts each number where it covers nothing. Of such places it prefers one whose leader crosses
+// nothing, then the closest, and then the side that's farthest from everything else.
 fn places_beside(spots: [Point], letters: [Point]) -> List<Point> {
-  var places = List<Point>()
+  var placed = List<Callout>()
   for spot in spots {
-    var taken = letters + spots.filter(other => other != spot)
-    taken.extend(places)
-    around = List.filled_by(16, step => {
-      angle = F64(step) * tau / 16.0
-      spot + Vec2 { x: angle.cos(), y: angle.sin() }.scale(25.0)
+    taken = letters + spots.filter(other => other != spot) + placed.map(callout => callout.at)
+    free = callouts_around(spot).filter(callout => {
+      inset(callout.at) >= 1.0 and gap(callout.at, taken) >= least_gap
     })
 
-    best = around.max_by(at => room(at, taken)) else panic("there are 16 sides to choose from")
-    places.push(best)
+    best = free.max_by(callout => {
+      is_tangled =
+        taken.any(other => callout.crosses(other)) or placed.any(other => other.crosses(callout.at))
+      room = min(gap(callout.at, taken), 2.0 * inset(callout.at))
+      (not is_tangled, -(callout.at - spot).length().round(), room)
+    }) else panic("a key has too few letters and numbers to fill all the places around a ring")
+
+    placed.push(best)
   }
 
-  places
+  placed.map(callout => callout.at)
 }
 
-fn room(at: Point, taken: [Point]) -> F64 {
-  var nearest = 2.0 * min(at.y, min(at.x, F64(face.width) - at.x))
+// A longer leader has more sides to choose from, since it may have to pass between two letters.
+fn callouts_around(spot: Point) -> List<Callout> {
+  var callouts = List<Callout>()
+  for reach in 25..=145 by 10 {
+    sides = if reach == 25 { 16 } else { 64 }
+    callouts += List.filled_by(sides, side => {
+      angle = F64(side) * tau / F64(sides)
+      Callout { spot, at: spot + Vec2 { x: angle.cos(), y: angle.sin() }.scale(F64(reach)) }
+    })
+  }
+
+  callouts
+}
+
+// Whether the leader runs through a letter, a number or a ring that's clear of its own ring.
+fn Callout.crosses(self, mark: Point) -> Bool {
+  (mark - @spot).length() >= 2.0 * ring_radius
+    and geometry.distance_to_stroke(mark, @spot, @at) < ring_radius
+}
+
+fn gap(at: Point, taken: [Point]) -> F64 {
+  var nearest = F64.infinity()
   for other in taken { nearest = min(nearest, (other - at).length()) }
   nearest
 }
 
+// How far a place is inside the sides and the bottom of the frame.
+fn inset(at: Point) -> F64 { min(at.y, min(at.x, F64(face.width) - at.x)) }
+
 fn ring(contact: Point, tagged: Point) -> Html {
-  leader = svg.polyline([contact + (tagged - contact).normalize_or_zero().scale(7.0), tagged])
-  circle = svg.moved(contact, "<circle r='7'/>")
+  leader =
+    svg.polyline([contact + (tagged - contact).normalize_or_zero().scale(ring_radius), tagged])
+  circle = svg.moved(contact, "<circle r='{svg.number(ring_radius)}'/>")
   "<g fill='none' stroke='{red}' stroke-width='2'>{circle}<path d='{leader}'/></g>"
 }
 

@@ -10,7 +10,7 @@ test "each conclusion has a ring, or two for a step, and no number hides a lette
   made = Puzzle(Code { level, seed })
   steps = made.conclusions.count(clue => clue.evidence is :stepped(_))
   expect draw(made).count("<circle r='7'/>") == made.conclusions.size + steps
-  expect tag_places(made).all(place => labels.clearance(made.labels, place) >= 6.0)
+  expect tag_places(made).all(place => labels.clearance(made.labels, place) >= 9.0)
 }
 
 // A number's radius is 9, a letter's is 10, and a ring's is 8 to the outside of its line.
@@ -23,10 +23,17 @@ fn expect_nothing_covered(numbers: [Point], rings: [Point], letters: [Point]) {
 }
 
 test "no number covers a letter, a ring or another number on a crowded key" {
-  code = each("hard-14080", "hard-23307", "hard-17206", "hard-37217")
+  code = each("hard-14080", "hard-23307", "hard-17206", "hard-24632", "hard-37217")
   made = Puzzle(Code.read(code) else panic("not a code"))
   rings = ringed_places(made).map(ringed => ringed.at)
-  expect_nothing_covered(tag_places(made), rings, made.labels.map(label => label.at))
+  (numbers, letters) = (tag_places(made), made.labels.map(label => label.at))
+  expect_nothing_covered(numbers, rings, letters)
+
+  // A number that has moved away mustn't strike out a letter, or seem to lead to another ring.
+  for index, at in numbers {
+    others = letters + rings.filter(ring => ring != rings[index])
+    expect others.all(other => geometry.distance_to_stroke(other, rings[index], at) >= 7.0)
+  }
 }
 
 // As near the frame as a ring can be, and close enough together to get in each other's way.
