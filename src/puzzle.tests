@@ -181,6 +181,16 @@ expect flaw_in([:deposit(200), model.tilt_by(20)]) == :broken_column
 expect flaw_in([:deposit(400), model.dike_from(300, 300), model.dike_from(240, 150)])
   == :glancing_cut
 
+fn glances(first_slope: Int, second_slope: Int) -> Bool {
+  var events: List<Event> = [:deposit(500)], rng = random.new(1)
+  for slope in [first_slope, second_slope] { events.push(:fault(Line.through(400, 200, slope), 1)) }
+  has_glancing_cut(face.expose(events + [model.planed_to(400)], edit rng).face)
+}
+
+test "two nearly upright faults that lean opposite ways meet at a glancing angle" {
+  expect glances(1000, -1000)
+}
+
 test "a cliff is passed over if two faults only cross at its very edge" {
   faults = [model.fault_from(400, 200, 1), model.fault_from(403, -200, 1)]
   expect flaw_in([:deposit(400), faults[0], faults[1], model.planed_to(300)]) == :faint_evidence
