@@ -191,6 +191,19 @@ test "two nearly upright faults that lean opposite ways meet at a glancing angle
   expect glances(1000, -1000)
 }
 
+// Counts steps of 2° from upright. Each lean is an odd number of degrees, so none is quite upright.
+type Lean = Int where -18 <= it < 18
+
+fn slope_of(lean: Lean) -> Int {
+  (100.0 / F64(2 * lean + 1).to_radians().tan()).round().to_int() else panic("no lean is upright")
+}
+
+test "faults glance just if they cross at under 25°, however they lean" (a: Lean, b: Lean) {
+  if a != b {
+    expect glances(slope_of(a), slope_of(b)) == (2 * (a - b).abs() < 25)
+  }
+}
+
 test "a cliff is passed over if two faults only cross at its very edge" {
   faults = [model.fault_from(400, 200, 1), model.fault_from(403, -200, 1)]
   expect flaw_in([:deposit(400), faults[0], faults[1], model.planed_to(300)]) == :faint_evidence
