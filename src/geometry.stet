@@ -78,6 +78,12 @@ pub fn Line.meeting(self, other: Line) -> Point? {
 
 pub fn Line.degrees(self) -> F64 { (F64(@slope) / 100.0).atan().to_degrees() }
 
+// The smaller of the two angles at which the lines cross.
+pub fn Line.degrees_to(self, other: Line) -> F64 {
+  turn = (@degrees() - other.degrees()).abs()
+  min(turn, 180.0 - turn)
+}
+
 pub fn Line.lifted(self, lift: Line) -> Line {
   Line { slope: @slope + lift.slope, intercept: @intercept + lift.intercept }
 }

@@ -214,8 +214,7 @@ fn has_glancing_cut(cliff: Face) -> Bool {
   steep = traces.find(cliff).filter(line => is_steep(cliff.kinds[line.maker]))
   steep.any(a => steep.any(b => {
     a.maker != b.maker
-      and (a.first().segment.line.degrees() - b.first().segment.line.degrees()).abs()
-        < least_crossing_degrees
+      and a.first().segment.line.degrees_to(b.first().segment.line) < least_crossing_degrees
       and a.ends().any(end => b.distance(end) < 2.0 * labels.radius)
   }))
 }

@@ -70,7 +70,8 @@ class Segment:
 
 
 def degrees_between(a, b):
-    return abs(a.degrees - b.degrees)
+    turn = abs(a.degrees - b.degrees)
+    return min(turn, 180 - turn)
 
 
 def are_parallel(a, b):
