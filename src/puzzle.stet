@@ -32,9 +32,17 @@ pub type Puzzle {
   pub readonly face: Face,
   pub readonly rocks: Map<Letter, Rock>,
   pub readonly labels: List<Label>,
+  found: List<Clue>,                     // All that was read from the face, however faintly.
   pub readonly conclusions: List<Clue>,  // Oldest first.
 }
-  claim every clue in @conclusions { clue.is_plain() }
+  claim every clue in @conclusions {
+    clue.is_plain() and any each in @found { identical(each, clue) }
+  }
+
+  // The key allows just the histories that the plain contacts do, whether it cites them or not.
+  claim every past: Past {
+    fits(past, @conclusions.map(clue => clue.fact)) == fits_plain_clues(past, @found)
+  }
 
   // Every layer that's asked about is there to be seen.
   claim @face.shows_every_layer() and @face.names_tilts_by_layers()
@@ -44,6 +52,12 @@ pub type Puzzle {
     clue.fact.older < @face.kinds.size and clue.fact.younger < @face.kinds.size
   }
   claim order.is_possible(@conclusions.map(clue => clue.fact))
+
+spec fn fits_plain_clues(past: Past, found: [Clue]) -> Bool {
+  past.times.size == order.letter_count and every clue in found {
+    if clue.is_plain() { past.times[clue.fact.older] < past.times[clue.fact.younger] }
+  }
+}
 
 // With no ports, nothing but the code can choose the cliff.
 pub fn Puzzle.new(code: Code) -> Puzzle uses nothing {
@@ -133,6 +147,7 @@ fn search(code: Code) -> Invention {
       face: cliff,
       rocks: rocks.assign(cliff.kinds, edit rng),
       labels: placed,
+      found,
       conclusions: conclude(cliff, found),
     }
 
@@ -146,6 +161,8 @@ fn suits(level: Level, kinds: [Kind]) -> Bool {
 }
 
 fn plain_facts(found: [Clue]) -> List<Fact> {
+  claim every past: Past { fits(past, result) == fits_plain_clues(past, found) }
+
   found.filter(clue => clue.is_plain()).map(clue => clue.fact)
 }
 
@@ -157,7 +174,7 @@ fn conclude(cliff: Face, found: [Clue]) -> List<Clue> {
 
   // Citing fewer clues neither adds an order nor loses one.
   claim every past: Past {
-    fits(past, result.map(clue => clue.fact)) == fits(past, plain_facts(found))
+    fits(past, result.map(clue => clue.fact)) == fits_plain_clues(past, found)
   }
 
   facts = order.essential(plain_facts(found))
