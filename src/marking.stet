@@ -47,8 +47,16 @@ pub fn mark(events: [Letter], facts: [Fact], answer: [Letter]) -> Verdict {
   claim never panics
   claim (result is :accepted)
     == (lists_each_once(answer, events) and every fact in facts { not reverses(answer, fact) })
-  claim if result is :contradicts(broken) {
-    every fact in broken { facts.has(fact) and reverses(answer, fact) }
+
+  // The reason for a refusal is true, and leaves out no fact that the answer reverses.
+  claim match result {
+    :accepted => true
+    :unknown(letter) => answer.has(letter) and not events.has(letter)
+    :missing(event) => events.has(event) and not answer.has(event)
+    :repeated(event) => events.has(event) and answer.count(letter => letter == event) > 1
+    :contradicts(broken) => lists_each_once(answer, events) and every fact: Fact {
+      broken.has(fact) == (facts.has(fact) and reverses(answer, fact))
+    }
   }
 
   for letter in answer {
