@@ -1,7 +1,27 @@
 # Notes
 
 ## Open questions about the spec
-None.
+1. **Should a longer argument count where a second fault is in the way?** As built, the order stays
+   open, as the rule for paths says. So `mark` accepts some answers that can't have happened, which
+   strains rule 5 below. Closing either gap would change keys that may have been printed.
+   - Two faults pass through one plain step on about 1 in 750 medium and hard cliffs. One of them
+     must be younger than the layer, yet an answer may put both before it. The key's own sample does
+     so on about a quarter of those (medium-55215, hard-14056). The alternative is a new kind of
+     conclusion, such as "F before A, or F before E".
+   - Far more rarely, the order is the same whichever fault did it. So `mark hard-2818
+     HEBADPKNFIJLMGROQC` and `mark medium-28427 BDGFLAHIECKJ` could be refused. The alternative is to
+     disregard a second fault that's known to be older than the unbroken layers or, at a step, than
+     the first fault.
+2. **Should the sample answer be what really happened?** As built, it's any accepted order. On about
+   1 in 200 medium cliffs it goes against a step that's too faint to count. The true order would
+   mend that and the samples in question 1, but would change many keys' first line.
+3. **Should a path be followed from a piece of a fault that has no letter?** As built, it isn't. That
+   left an order open on one of 50,000 hard cliffs (fault D and layer F of hard-29174).
+4. **May two dikes run side by side, touching?** They do on about 1 in 300 medium and 1 in 170 hard
+   cliffs (medium-403). Their shared wall orders neither. Passing those cliffs over would change
+   what their codes mean.
+5. **Should a sheet's code be enough to get its key?** As built, it is, for any student who has the
+   program. The alternative is a secret of the teacher's that goes into the seed.
 
 ## Rules that must always hold
 1. The key never claims an order that the visible rock doesn't support.
@@ -20,25 +40,29 @@ None.
 - There's no partial credit.
 - Letters and kinds of rock are dealt at random, and say nothing about age.
 - A contact is plain if it has 0.7 m of clear picture around it (a circle about 3 mm across in
-  print), and the rocks and lines that it orders carry their letters.
+  print), and the rocks and lines that it orders carry their letters. Where one line is cut off
+  by another, only a letter or the edge of the rock is in the way, so other lines may meet there too.
 - No puzzle has a fault that's wholly hidden. A path is only followed from a piece with a letter.
 - Another fault could account for a step if its line passes between the two pieces of the contact,
-  unless it's known to be older than the layers. Which way it slipped isn't considered.
+  unless it's known to be older than the upper layer. Which way it slipped isn't considered.
 - Another fault could have moved a path if its line meets the path between the fault's end and the
   contact, unless it's known to be the older fault, or erosion cuts it off before they meet.
-- A step's rings are near the path, and at different heights where there's room. On a tilted
-  contact, the heights differ by the dip as well as by the step.
+- A step's rings are at the nearest places with ample room, which in a thin layer may be far from
+  the path, and at different heights if they can be. On a tilted contact, the heights differ by the
+  dip as well as by the step.
+- A number on the key's picture never covers a letter, a ring or another number. In a crowd it may
+  sit on the frame's line, or have a longer leader.
 - A dike or a fault only counts as cut by a fault if it shows on both sides of it. The same goes for
   a dike that's cut by a dike.
 - The layers, erosion surfaces and tilts of a puzzle always have just one order. Only faults and
   dikes can have a choice of places.
 - A tilt has no letter on the picture. The legend names it by a layer that it was the first to tip.
-- Faults and dikes that meet do so at 25° or more.
+- Faults and dikes that cross do so at 25° or more, but two dikes may run side by side.
 - The key leaves out a conclusion that follows from its others. Its sample answer needn't be what
   really happened, which is never shown.
 - Each either-order pair can go both ways, but an answer still has to keep every conclusion.
 - An answer's letters may be in either case, with spaces, tabs, commas, semicolons or dashes between.
 - `new` makes its folder, replaces the files of the same code, and picks a random seed below a
-  million, so that it's short to type. Anyone with the program and a sheet's code can get its key.
+  million, so that it's short to type.
 - A change to how cliffs are invented, labeled or judged changes what old codes mean. So paths
   have no say in whether a cliff is fair.

@@ -36,8 +36,10 @@ rests on another, with no erosion surface between, dates the fault in two ways:
 Each ringed place needs 0.7 m of clear picture around it, as any plain contact does, but the pieces
 of layer there needn't carry letters. Where the evidence falls short, **the order stays open**, and
 both ways are accepted. That's so if there's less room, if the contact shows on just one side, if
-it's in line but a dike or the canyon interrupts it at the path, or if another fault could have made
-the step or moved the path. Dikes have no paths.
+it's in line but a dike or the canyon interrupts it at the path, if another fault could have made
+the step or moved the path, or if the path is that of a piece of the fault with no letter. An accepted
+answer, even the key's sample, may then be one that a closer look would rule out (see NOTES.md). Dikes
+have no paths.
 
 ## What's proved
 **About the key.** These take the contacts that were read from the face as given. They stop at the
@@ -49,6 +51,8 @@ letters and pairs that the key is worded from.
 - An answer is accepted exactly when it lists each event once and reverses no conclusion. So every
   order in which the events could have happened is accepted, and none is that reverses two events
   which a chain of conclusions joins.
+- The reason for a refusal is true: that letter is unknown, left out or repeated, or those are all of
+  the conclusions that the answer reverses.
 - The sample answer is accepted.
 - A pair is on the either-order list exactly when one accepted answer has it one way around, and
   another has it the other way.
@@ -76,13 +80,14 @@ as the time or a file. That's true of any one build. That two builds agree is on
 - Where the polygons go, against a model that follows single points back through the history.
 - Finding and measuring the contacts.
 - Finding steps and unbroken contacts on faults' paths, and ruling out other faults. A test walks
-  along each contact by itself, to see that the key misses none.
+  along each contact by itself, to see that the key misses none where no second fault interferes.
 - The drawing, the legend and the key's words. test/pictures.py reads about 260 saved sheets back
   from their SVG, and checks each key against its picture in two ways:
   - Each ring shows what its sentence says: which event covers or cuts which, the dips behind a tilt,
     or a contact that's out of line or unbroken, with no other fault to account for it.
   - It works the sheet without the key, and has to find no order for any either-order pair. It
     follows the same rules as the program, so it wouldn't find one that takes a longer argument.
+- That the numbers on a key's picture cover no letter, ring or other number.
 - Reading an answer's letters, and that the commands pass the right cliff to the proved parts.
 - That a fair cliff is always found.
 - That codes keep their meaning. test/codes.sh pins 500 sheets and keys of each level, from all over
