@@ -88,3 +88,11 @@ test "a path can't be moved by a fault that erosion cut off beneath it, but can 
   expect key_to("hard-1297").contains("B before A. The top of shale A runs unbroken")
   expect not key_to("hard-2818").contains("unbroken")
 }
+
+test "the right answer doesn't put both faults before a layer that one of them has stepped" {
+  expect key_to("medium-55215").lines()[3] == "  G H J L I C D M K B F A E"
+}
+
+test "the right answer doesn't go against a step that's too faint to count" {
+  expect key_to("medium-340").lines()[3] == "  A H B G K D E L C F M I J"
+}
