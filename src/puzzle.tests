@@ -1,6 +1,8 @@
 import math { tau }
 import ./face { Seam }
 import ./geometry { Line, Point }
+import ./key
+import ./key_page
 import ./model
 
 expect Code.read("hard-12") == Code { level: :hard, seed: 12 }
@@ -32,6 +34,19 @@ test "what happened is accepted, and so is each open pair both ways" (level: Lev
       expect place_in(answer, older) < place_in(answer, younger) and puzzle.accepts(answer)
     }
   }
+}
+
+test "a key's right answer is what happened, printed or saved" (level: Level, seed: u64) {
+  set_time_limit(120s)
+  Invention { puzzle, events, true_times } = search(Code { level, seed })
+  var happened = List<Text>()
+  for time in 0..events.size {
+    if true_times.find(time) is some(letter) { happened.push(order.name(letter)) }
+  }
+
+  line = happened.join(" ")
+  expect key.text(puzzle).lines()[3] == "  {line}"
+  expect key_page.draw(puzzle).contains(">{line}</text>")
 }
 
 test "an answer that goes against any contact is refused, cited or not" (level: Level, seed: u64) {
