@@ -12,14 +12,16 @@ test "$sum" = "3761946523 2862194"
 
 # `new` picks seeds below a million, so this takes 500 from all over that range at each level. A
 # change to one in a hundred of a level's cliffs has about one chance in 150 of missing them all.
-# Each row has a level, the first of 100 seeds, and a sum of their sheets and of their keys.
+# Each row has a level, the first of 100 seeds, and a sum of their sheets, of their keys without the
+# one right answer, and of those answers.
 row() {
   level=$1 first=$2
   seeds=$(seq $first 1999 $((first + 99 * 1999)))
   for seed in $seeds; do "$PROGRAM" new . --level $level --seed $seed > /dev/null; done
   sheets=$(for seed in $seeds; do sed '/What you may assume/,$d' $level-$seed.svg; done | cksum)
-  keys=$(for seed in $seeds; do cat $level-$seed-key.svg; done | cksum)
-  echo "$level $first sheets ${sheets% *} keys ${keys% *}"
+  keys=$(for seed in $seeds; do sed '/One right answer/{n;d;}' $level-$seed-key.svg; done | cksum)
+  answers=$(for seed in $seeds; do sed '/One right answer/!d;N' $level-$seed-key.svg; done | cksum)
+  echo "$level $first sheets ${sheets% *} keys ${keys% *} answers ${answers% *}"
 }
 
 rows=
@@ -35,19 +37,19 @@ wait
 # two builds' pictures: unless only the style differs, printed codes have lost their meaning.
 cat $rows > found
 diff - found <<END
-easy 2098 sheets 2716850045 keys 1893979370
-easy 202098 sheets 2783823939 keys 3999682181
-easy 402098 sheets 3933541301 keys 1808483001
-easy 602098 sheets 1031416034 keys 3387954132
-easy 802098 sheets 216166080 keys 4183470447
-medium 2098 sheets 368526934 keys 1118360811
-medium 202098 sheets 1191321768 keys 4089117861
-medium 402098 sheets 751110647 keys 1335683319
-medium 602098 sheets 3076171236 keys 4065341916
-medium 802098 sheets 1770195844 keys 284051475
-hard 2098 sheets 1623869608 keys 1500776744
-hard 202098 sheets 1888987954 keys 2358484975
-hard 402098 sheets 1794404564 keys 486592043
-hard 602098 sheets 808793735 keys 1284125611
-hard 802098 sheets 3028145251 keys 1217392534
+easy 2098 sheets 2716850045 keys 3870167053 answers 2108173053
+easy 202098 sheets 2783823939 keys 2002875449 answers 2139780553
+easy 402098 sheets 3933541301 keys 2596168922 answers 406139954
+easy 602098 sheets 1031416034 keys 1627595999 answers 1516200448
+easy 802098 sheets 216166080 keys 2529213536 answers 3380026031
+medium 2098 sheets 368526934 keys 1610796683 answers 443294397
+medium 202098 sheets 1191321768 keys 2017726308 answers 715876804
+medium 402098 sheets 751110647 keys 3460030859 answers 3841665881
+medium 602098 sheets 3076171236 keys 362143258 answers 4064153387
+medium 802098 sheets 1770195844 keys 2927448299 answers 400161719
+hard 2098 sheets 1623869608 keys 1318887595 answers 3953460663
+hard 202098 sheets 1888987954 keys 3995666003 answers 846791128
+hard 402098 sheets 1794404564 keys 2215559332 answers 658991186
+hard 602098 sheets 808793735 keys 2509038508 answers 4106330771
+hard 802098 sheets 3028145251 keys 2952163573 answers 1269639881
 END

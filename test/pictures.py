@@ -219,7 +219,9 @@ def check_answers(cliff, words, conclusions):
         for first, others in re.findall(r"(\w[\w ]*) may come before or after: (.*?)\.", listing)
         for second in others.split(", ")
     ]
-    open_pairs = [pair for pair in combinations(sample, 2) if pair not in settled]
+    # The list goes by how many events are known to be older, and not by what really happened.
+    ranked = sorted(cliff.kinds, key=lambda event: (sum(b == event for _, b in settled), event))
+    open_pairs = [pair for pair in combinations(ranked, 2) if pair not in settled]
     assert listed == [(cliff.noun(a), cliff.noun(b)) for a, b in open_pairs]
     assert all({*pair} & {*cliff.letters("fault", "dike")} for pair in open_pairs)
     assert listed or listing == "None: the rock settles every pair."
