@@ -5,22 +5,18 @@
    open, as the rule for paths says. So `mark` accepts some answers that can't have happened, which
    strains rule 5 below. Closing either gap would change keys that may have been printed.
    - Two faults pass through one plain step on about 1 in 750 medium and hard cliffs. One of them
-     must be younger than the layer, yet an answer may put both before it. The key's own sample does
-     so on about a quarter of those (medium-55215, hard-14056). The alternative is a new kind of
-     conclusion, such as "F before A, or F before E".
+     must be younger than the layer, yet an answer may put both before it (medium-55215). The
+     alternative is a new kind of conclusion, such as "F before A, or F before E".
    - Far more rarely, the order is the same whichever fault did it. So `mark hard-2818
      HEBADPKNFIJLMGROQC` and `mark medium-28427 BDGFLAHIECKJ` could be refused. The alternative is to
      disregard a second fault that's known to be older than the unbroken layers or, at a step, than
      the first fault.
-2. **Should the sample answer be what really happened?** As built, it's any accepted order. On about
-   1 in 200 medium cliffs it goes against a step that's too faint to count. The true order would
-   mend that and the samples in question 1, but would change many keys' first line.
-3. **Should a path be followed from a piece of a fault that has no letter?** As built, it isn't. That
+2. **Should a path be followed from a piece of a fault that has no letter?** As built, it isn't. That
    left an order open on one of 50,000 hard cliffs (fault D and layer F of hard-29174).
-4. **May two dikes run side by side, touching?** They do on about 1 in 300 medium and 1 in 170 hard
+3. **May two dikes run side by side, touching?** They do on about 1 in 300 medium and 1 in 170 hard
    cliffs (medium-403). Their shared wall orders neither. Passing those cliffs over would change
    what their codes mean.
-5. **Should a sheet's code be enough to get its key?** As built, it is, for any student who has the
+4. **Should a sheet's code be enough to get its key?** As built, it is, for any student who has the
    program. The alternative is a secret of the teacher's that goes into the seed.
 
 ## Rules that must always hold
@@ -31,7 +27,10 @@
 5. What really happened is always accepted, and an answer that contradicts a contact never is.
    That includes a plain step, or a plain unbroken contact, across a fault's path.
 6. The code on a sheet always brings back that same cliff, with the same letters and rocks, and its
-   key.
+   key. Every answer gets the mark that it got before.
+7. The key's one right answer is the order in which the lettered events really happened.
+8. What really happened has no say in the conclusions, the either-order list or the marking. Only the
+   visible rock does.
 
 ## Other rules
 - A student may assume just the ground rules that are printed on the sheet. Faults and dikes form at
@@ -58,8 +57,8 @@
   dikes can have a choice of places.
 - A tilt has no letter on the picture. The legend names it by a layer that it was the first to tip.
 - Faults and dikes that cross do so at 25° or more, but two dikes may run side by side.
-- The key leaves out a conclusion that follows from its others. Its sample answer needn't be what
-  really happened, which is never shown.
+- The key leaves out a conclusion that follows from its others.
+- The key doesn't say that its one right answer is the true order.
 - Each either-order pair can go both ways, but an answer still has to keep every conclusion.
 - An answer's letters may be in either case, with spaces, tabs, commas, semicolons or dashes between.
 - `new` makes its folder, replaces the files of the same code, and picks a random seed below a

@@ -2,7 +2,9 @@
 
 `canyon` makes geology puzzles for exams. It invents a history of layers, tilts, erosion, faults and
 dikes, and draws the cliff that's left. Then it reads the order of events back from the picture
-alone, so the key only says what a student could see, and cites the contact for each conclusion.
+alone, so the key only concludes what a student could see, and cites the contact for each conclusion.
+The key's "One right answer" is the order in which the events really happened. That order has no say
+in the rest of the key, or in the marking.
 
     stet build -o tmp/canyon && PATH="$PWD/tmp:$PATH"
 
@@ -38,7 +40,7 @@ of layer there needn't carry letters. Where the evidence falls short, **the orde
 both ways are accepted. That's so if there's less room, if the contact shows on just one side, if
 it's in line but a dike or the canyon interrupts it at the path, if another fault could have made
 the step or moved the path, or if the path is that of a piece of the fault with no letter. An accepted
-answer, even the key's sample, may then be one that a closer look would rule out (see NOTES.md). Dikes
+answer may then be one that a closer look would rule out (see NOTES.md). Dikes
 have no paths.
 
 ## What's proved
@@ -53,11 +55,11 @@ letters and pairs that the key is worded from.
   which a chain of conclusions joins.
 - The reason for a refusal is true: that letter is unknown, left out or repeated, or those are all of
   the conclusions that the answer reverses.
-- The sample answer is accepted.
 - A pair is on the either-order list exactly when one accepted answer has it one way around, and
   another has it the other way.
+- The one right answer is accepted, and has the letters in the order of their events' true times.
 
-The last two need conclusions that don't contradict one another, which the first check below ensures.
+The last two need conclusions that fit the true history, which the first check below ensures.
 
 **About eroded layers.** These take the polygons to be where the history put them, and stop at the
 face that the sheet is drawn from.
@@ -87,6 +89,7 @@ as the time or a file. That's true of any one build. That two builds agree is on
     or a contact that's out of line or unbroken, with no other fault to account for it.
   - It works the sheet without the key, and has to find no order for any either-order pair. It
     follows the same rules as the program, so it wouldn't find one that takes a longer argument.
+- That the printed key and the saved one both show the true order as their one right answer.
 - That the numbers on a key's picture cover no letter, ring or other number.
 - Reading an answer's letters, and that the commands pass the right cliff to the proved parts.
 - That a fair cliff is always found.

@@ -3,20 +3,20 @@ import unicode/wrapping
 import ./clues { Clue }
 import ./marking { Verdict }
 import ./order { Letter }
-import ./puzzle { Puzzle }
+import ./puzzle { Invention, Puzzle }
 
 // A conclusion has a number, which also marks its contact on the key's picture.
 pub data Paragraph { number: Int? = none, words: Text }
 pub data Section { heading: Text, paragraphs: List<Paragraph> }
 
-pub fn sections(made: Puzzle) -> List<Section> {
-  sequence = made.sample_answer()
+pub fn sections(invention: Invention) -> List<Section> {
+  made = invention.puzzle
   conclusions = List.filled_by(made.conclusions.size, at => conclusion(made, at))
   [
     Section {
       heading: "One right answer, oldest first",
       paragraphs: [
-        Paragraph { words: sequence.map(order.name).join(" ") },
+        Paragraph { words: invention.true_order().map(order.name).join(" ") },
         Paragraph { words: "Any order that keeps all of the numbered conclusions is right." },
       ],
     },
@@ -84,9 +84,9 @@ fn meters(decimeters: F64) -> Text { "{(decimeters / 10.0).to_fixed(0)} m" }
 
 fn sentence(words: Str) -> Text { "{words[..1].upper_ascii()}{words[1..]}." }
 
-pub fn text(made: Puzzle) -> Text {
-  var output = "Key to cliff {made.code}\n"
-  for section in sections(made) {
+pub fn text(invention: Invention) -> Text {
+  var output = "Key to cliff {invention.puzzle.code}\n"
+  for section in sections(invention) {
     output += "\n{section.heading}\n"
     for paragraph in section.paragraphs { output += paragraph.indented() }
   }

@@ -3,11 +3,11 @@ import ./puzzle { Code }
 // This was checked by eye against its picture. If it changes, codes on printed sheets have changed
 // their meaning.
 test "the key to easy-1" {
-  expect text(Puzzle(Code { level: :easy, seed: 1 })) == """
+  expect text(Invention(Code { level: :easy, seed: 1 })) == """
     Key to cliff easy-1
 
     One right answer, oldest first
-      D C G A F H B I E
+      D C G A H F B I E
       Any order that keeps all of the numbered conclusions is right.
 
     Either order is right
@@ -30,14 +30,14 @@ test "the key to easy-1" {
 }
 
 test "a key cites faults that are cut off, and layers that dip alike" {
-  key = text(Puzzle(Code { level: :hard, seed: 2 }))
+  key = text(Invention(Code { level: :hard, seed: 2 }))
   expect key.contains("F before P. Fault F is cut off by erosion surface P (56 m across, 34 m up).")
   expect key.contains("N before O. The base of mudstone N dips just as rock salt I does")
   expect key.contains("Fault F may come before or after: tilting D, dike L.")
 }
 
 test "the key to easy-112 dates its fault by a step across the side canyon" {
-  expect text(Puzzle(Code { level: :easy, seed: 112 })) == """
+  expect text(Invention(Code { level: :easy, seed: 112 })) == """
     Key to cliff easy-112
 
     One right answer, oldest first
@@ -62,7 +62,7 @@ test "the key to easy-112 dates its fault by a step across the side canyon" {
     """
 }
 
-fn key_to(code: Str) -> Text { text(Puzzle(Code.read(code) else panic("not a code"))) }
+fn key_to(code: Str) -> Text { text(Invention(Code.read(code) else panic("not a code"))) }
 
 test "a step counts though the path of a fault that's older than its layers passes through it" {
   expect key_to("medium-128").contains("G before F. The base of gypsum G is stepped across fault F")

@@ -7,7 +7,7 @@ import ./face
 import ./geometry { Point }
 import ./key
 import ./picture { left }
-import ./puzzle { Puzzle }
+import ./puzzle { Invention, Puzzle }
 import ./svg
 import ./labels
 
@@ -16,7 +16,8 @@ const ring_radius = 7.0
 const row_height = 21
 const characters_per_row = 118.0
 
-pub fn draw(made: Puzzle) -> Text {
+pub fn draw(invention: Invention) -> Text {
+  made = invention.puzzle
   var parts: List<Html> = [
     svg.title(left, 48, "Read the Canyon Wall: key"),
     svg.text(left, 76, "Each ring marks the contact behind a numbered conclusion."),
@@ -30,7 +31,7 @@ pub fn draw(made: Puzzle) -> Text {
   }
 
   var y = picture.bottom + 20
-  for section in key.sections(made) {
+  for section in key.sections(invention) {
     y += row_height + 14
     parts.push(svg.heading(left, y, section.heading))
     for paragraph in section.paragraphs {

@@ -7,9 +7,10 @@ test "each conclusion has a ring, or two for a step, and no number hides a lette
   seed: u64,
 ) {
   set_time_limit(120s)
-  made = Puzzle(Code { level, seed })
+  invention = Invention(Code { level, seed })
+  made = invention.puzzle
   steps = made.conclusions.count(clue => clue.evidence is :stepped(_))
-  expect draw(made).count("<circle r='7'/>") == made.conclusions.size + steps
+  expect draw(invention).count("<circle r='7'/>") == made.conclusions.size + steps
   expect tag_places(made).all(place => labels.clearance(made.labels, place) >= 9.0)
 }
 

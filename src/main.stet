@@ -5,7 +5,7 @@ import ./invent { Level }
 import ./key
 import ./key_page
 import ./marking
-import ./puzzle { Code, Puzzle }
+import ./puzzle { Code, Invention, Puzzle }
 import ./sheet
 
 // Makes puzzles that ask for the order of events in a canyon wall.
@@ -27,10 +27,10 @@ New is cli.Cli { level as "--level" }
 
 fn save_new(folder: Path, options: New) {
   code = Code { level: options.level, seed: options.seed else u64(Random.below(1_000_000)) }
-  made = Puzzle(code)
+  invention = Invention(code)
   io.make_folders(folder)
-  io.save("{folder}/{code.text()}.svg", sheet.draw(made))
-  io.save("{folder}/{code.text()}-key.svg", key_page.draw(made))
+  io.save("{folder}/{code.text()}.svg", sheet.draw(invention.puzzle))
+  io.save("{folder}/{code.text()}-key.svg", key_page.draw(invention))
   io.write_stdout("Saved {code}.svg and {code}-key.svg\n")
 }
 
@@ -47,7 +47,7 @@ fn run(command: Command) -> u8 {
   match command {
     :new(folder, options) => save_new(folder.path(), options)
     :sheet(code) => io.write_stdout(sheet.draw(Puzzle(code)))
-    :key(code) => io.write_stdout(key.text(Puzzle(code)))
+    :key(code) => io.write_stdout(key.text(Invention(code)))
     :mark(code, letters) => return mark(code, letters.join(" "))
   }
 

@@ -26,7 +26,8 @@ pub Code is FromText {
   }
 }
 
-// This keeps nothing of the history, so a sheet or a key can't tell more than the rock does.
+// This keeps nothing of the history, so a sheet, a conclusion, the either-order list or a mark
+// can't tell more than the rock does.
 pub type Puzzle {
   pub readonly code: Code,
   pub readonly face: Face,
@@ -63,7 +64,7 @@ spec fn fits_plain_clues(past: Past, found: [Clue]) -> Bool {
 pub fn Puzzle.new(code: Code) -> Puzzle uses nothing {
   claim result.code == code
 
-  search(code).puzzle
+  Invention(code).puzzle
 }
 
 pub fn Puzzle.facts(self) -> List<Fact> { @conclusions.map(clue => clue.fact) }
@@ -77,13 +78,6 @@ pub fn Puzzle.mark(self, answer: [Letter]) -> Verdict {
   marking.mark(@face.letters(), @facts(), answer)
 }
 
-// The right answer that the key prints.
-pub fn Puzzle.sample_answer(self) -> List<Letter> {
-  claim @mark(result) is :accepted
-
-  order.some_order(@facts(), @face.letters())
-}
-
 // The pairs that the key lists as right in either order.
 pub fn Puzzle.open_pairs(self) -> List<Pair> {
   // A pair is listed just if one accepted answer has it one way around, and another the other way.
@@ -92,8 +86,7 @@ pub fn Puzzle.open_pairs(self) -> List<Pair> {
       == (@may_come_before(a, b) and @may_come_before(b, a))
   }
 
-  (facts, sequence) = (@facts(), @sample_answer())
-  spec events = @face.letters()
+  (facts, events) = (@facts(), @face.letters())
   prove marking.is_well_posed(events, facts)
   prove every a: Letter, b: Letter {
     @may_come_before(a, b)
@@ -102,25 +95,43 @@ pub fn Puzzle.open_pairs(self) -> List<Pair> {
     marking.only_chains_rule_out_an_order(events, facts, a, b)
   }
 
-  order.open_pairs(facts, sequence)
+  order.open_pairs(facts, order.some_order(facts, events))
 }
 
 spec fn Puzzle.may_come_before(self, a: Letter, b: Letter) -> Bool {
   marking.may_come_before(@face.letters(), @facts(), a, b)
 }
 
-data Invention { puzzle: Puzzle, events: List<Event>, true_times: List<Time> }
+// A puzzle and the history behind it. Other modules can only see the order of its lettered events.
+pub type Invention {
+  pub readonly puzzle: Puzzle,
+  events: List<Event>,
+  true_times: List<Time>,  // By letter.
+}
+  claim @true_times.size == @puzzle.face.kinds.size
+
+  // What really happened fits the key. That's only because each run checks it, in `Invention.new`.
+  claim fits(past_with(@true_times), @puzzle.conclusions.map(clue => clue.fact))
 
 spec fn past_with(times: [Time]) -> Past {
   Past { times: range_list(0, order.letter_count).map(letter => times.get(letter) else 0) }
 }
 
-fn search(code: Code) -> Invention {
-  // What really happened fits the key. That's only because each run checks it, below.
-  claim fits(past_with(result.true_times), result.puzzle.facts())
+// The right answer that the key prints. Another accepted order might be one that a faint step or a
+// longer argument rules out.
+pub fn Invention.true_order(self) -> List<Letter> {
+  claim @puzzle.mark(result) is :accepted
+  claim every i in 0..result.size {
+    every j in i..result.size { @true_times[result[i]] <= @true_times[result[j]] }
+  }
+
+  @puzzle.face.letters().sorted_by(letter => @true_times[letter])
+}
+
+pub fn Invention.new(code: Code) -> Invention uses nothing {
+  claim result.puzzle.code == code
 
   // None of the puzzle's letters stands for a layer that has eroded away.
-  claim result.true_times.size == result.puzzle.face.kinds.size
   claim every time in result.true_times { not history.is_lost_layer(result.events, time) }
 
   var rng = random.stream(code.seed, Int(code.level))

@@ -23,7 +23,7 @@ fn rocks_around(events: [Event], at: Point) -> Set<Time?> {
 
 test "what happened is accepted, and so is each open pair both ways" (level: Level, seed: u64) {
   set_time_limit(120s)
-  Invention { puzzle, true_times, .. } = search(Code { level, seed })
+  Invention { puzzle, true_times, .. } = Invention(Code { level, seed })
   (letters, facts) = (puzzle.face.letters(), puzzle.facts())
   expect puzzle.accepts(letters.sorted_by(letter => true_times[letter]))
 
@@ -38,15 +38,15 @@ test "what happened is accepted, and so is each open pair both ways" (level: Lev
 
 test "a key's right answer is what happened, printed or saved" (level: Level, seed: u64) {
   set_time_limit(120s)
-  Invention { puzzle, events, true_times } = search(Code { level, seed })
+  invention = Invention(Code { level, seed })
   var happened = List<Text>()
-  for time in 0..events.size {
-    if true_times.find(time) is some(letter) { happened.push(order.name(letter)) }
+  for time in 0..invention.events.size {
+    if invention.true_times.find(time) is some(letter) { happened.push(order.name(letter)) }
   }
 
   line = happened.join(" ")
-  expect key.text(puzzle).lines()[3] == "  {line}"
-  expect key_page.draw(puzzle).contains(">{line}</text>")
+  expect key.text(invention).lines()[3] == "  {line}"
+  expect key_page.draw(invention).contains(">{line}</text>")
 }
 
 test "an answer that goes against any contact is refused, cited or not" (level: Level, seed: u64) {
@@ -92,7 +92,7 @@ fn divides(line: Line, places: [Point]) -> Bool {
 // Wherever a contact is seen across a fault's line, and no other fault interferes, the key has to
 // give the fault and both layers their true order.
 fn expect_faults_dated(code: Code) {
-  Invention { puzzle, true_times, .. } = search(code)
+  Invention { puzzle, true_times, .. } = Invention(code)
   (cliff, facts, pairs) = (puzzle.face, puzzle.facts(), strides(puzzle))
   for label in puzzle.labels {
     fault = label.letter
@@ -136,7 +136,7 @@ test "the model finds each rock that's asked about, and each cited contact" (
   seed: u64,
 ) {
   set_time_limit(120s)
-  Invention { puzzle, events, true_times } = search(Code { level, seed })
+  Invention { puzzle, events, true_times } = Invention(Code { level, seed })
   rocks = puzzle.face.letters().filter(letter => puzzle.face.kinds[letter] is :layer | :dike)
   for rock in rocks {
     expect puzzle.labels.any(label => {
@@ -172,7 +172,7 @@ test "each rock has its own pattern, and each tilted layer shows its dip" (
   seed: u64,
 ) {
   set_time_limit(120s)
-  Invention { puzzle, events, true_times } = search(Code { level, seed })
+  Invention { puzzle, events, true_times } = Invention(Code { level, seed })
   expect Set.of(puzzle.rocks.values()).size
     == puzzle.face.kinds.count(kind => kind is :layer | :dike)
   for letter, kind in puzzle.face.kinds {

@@ -37,19 +37,19 @@ wait
 # two builds' pictures: unless only the style differs, printed codes have lost their meaning.
 cat $rows > found
 diff - found <<END
-easy 2098 sheets 2716850045 keys 3870167053 answers 2108173053
-easy 202098 sheets 2783823939 keys 2002875449 answers 2139780553
-easy 402098 sheets 3933541301 keys 2596168922 answers 406139954
-easy 602098 sheets 1031416034 keys 1627595999 answers 1516200448
-easy 802098 sheets 216166080 keys 2529213536 answers 3380026031
-medium 2098 sheets 368526934 keys 1610796683 answers 443294397
-medium 202098 sheets 1191321768 keys 2017726308 answers 715876804
-medium 402098 sheets 751110647 keys 3460030859 answers 3841665881
-medium 602098 sheets 3076171236 keys 362143258 answers 4064153387
-medium 802098 sheets 1770195844 keys 2927448299 answers 400161719
-hard 2098 sheets 1623869608 keys 1318887595 answers 3953460663
-hard 202098 sheets 1888987954 keys 3995666003 answers 846791128
-hard 402098 sheets 1794404564 keys 2215559332 answers 658991186
-hard 602098 sheets 808793735 keys 2509038508 answers 4106330771
-hard 802098 sheets 3028145251 keys 2952163573 answers 1269639881
+easy 2098 sheets 2716850045 keys 3870167053 answers 48047878
+easy 202098 sheets 2783823939 keys 2002875449 answers 457745139
+easy 402098 sheets 3933541301 keys 2596168922 answers 3748876415
+easy 602098 sheets 1031416034 keys 1627595999 answers 3858327552
+easy 802098 sheets 216166080 keys 2529213536 answers 334181947
+medium 2098 sheets 368526934 keys 1610796683 answers 2842424736
+medium 202098 sheets 1191321768 keys 2017726308 answers 325320729
+medium 402098 sheets 751110647 keys 3460030859 answers 623783527
+medium 602098 sheets 3076171236 keys 362143258 answers 546338904
+medium 802098 sheets 1770195844 keys 2927448299 answers 2167667189
+hard 2098 sheets 1623869608 keys 1318887595 answers 87115480
+hard 202098 sheets 1888987954 keys 3995666003 answers 4259431386
+hard 402098 sheets 1794404564 keys 2215559332 answers 4122154610
+hard 602098 sheets 808793735 keys 2509038508 answers 3544924693
+hard 802098 sheets 3028145251 keys 2952163573 answers 335334940
 END
