@@ -90,9 +90,104 @@ test "a path can't be moved by a fault that erosion cut off beneath it, but can 
 }
 
 test "the right answer doesn't put both faults before a layer that one of them has stepped" {
-  expect key_to("medium-55215").lines()[3] == "  G H J L I C D M K B F A E"
+  expect key_to("medium-55215") == """
+    Key to cliff medium-55215
+
+    One right answer, oldest first
+      G H J L I C D M K B F A E
+      Any order that keeps all of the numbered conclusions is right.
+
+    Either order is right
+      Dike D may come before or after: rock salt I, tilting C.
+      Fault A may come before or after: fault E, chert F.
+      Fault E may come before or after: chert F.
+
+    What the contacts show
+       1. G before H. Shale H rests on siltstone G (5 m across, 2 m up).
+       2. H before J. Conglomerate J rests on shale H (16 m across, 15 m up).
+       3. J before L. Gypsum L rests on conglomerate J (73 m across, 6 m up).
+       4. L before D. Dike D cuts gypsum L (59 m across, 18 m up).
+       5. L before I. Rock salt I rests on gypsum L (75 m across, 19 m up).
+       6. I before C. The base of rock salt I dips just as siltstone G does (75 m across, 19 m up).
+       7. D before M. Erosion surface M cuts dike D (60 m across, 21 m up).
+       8. C before M. Erosion surface M cuts tilted conglomerate J, and breccia K above it lacks that
+          dip (12 m across, 24 m up).
+       9. M before K. Breccia K rests on erosion surface M (12 m across, 24 m up).
+      10. K before B. Mudstone B rests on breccia K (10 m across, 34 m up).
+      11. B before A. Fault A cuts mudstone B (39 m across, 35 m up).
+      12. B before E. Fault E cuts mudstone B (44 m across, 33 m up).
+      13. B before F. Chert F rests on mudstone B (72 m across, 38 m up).
+
+    """
 }
 
 test "the right answer doesn't go against a step that's too faint to count" {
-  expect key_to("medium-340").lines()[3] == "  A H B G K D E L C F M I J"
+  expect key_to("medium-340") == """
+    Key to cliff medium-340
+
+    One right answer, oldest first
+      A H B G K D E L C F M I J
+      Any order that keeps all of the numbered conclusions is right.
+
+    Either order is right
+      Dike E may come before or after: breccia K, tilting D.
+      Dike I may come before or after: fault J, chert M.
+      Fault J may come before or after: chert M.
+
+    What the contacts show
+       1. A before H. Gypsum H rests on shale A (3 m across, 6 m up).
+       2. H before B. Sandstone B rests on gypsum H (35 m across, 8 m up).
+       3. B before G. Conglomerate G rests on sandstone B (44 m across, 17 m up).
+       4. G before E. Dike E cuts conglomerate G (19 m across, 26 m up).
+       5. G before K. Breccia K rests on conglomerate G (72 m across, 21 m up).
+       6. K before D. The base of breccia K dips just as shale A does (72 m across, 21 m up).
+       7. E before L. Erosion surface L cuts dike E (17 m across, 28 m up).
+       8. D before L. Erosion surface L cuts tilted conglomerate G, and mudstone C above it lacks that
+          dip (41 m across, 28 m up).
+       9. L before C. Mudstone C rests on erosion surface L (41 m across, 28 m up).
+      10. C before F. Dolostone F rests on mudstone C (22 m across, 35 m up).
+      11. F before I. Dike I cuts dolostone F (10 m across, 39 m up).
+      12. F before J. Fault J cuts dolostone F (58 m across, 34 m up).
+      13. F before M. Chert M rests on dolostone F (70 m across, 40 m up).
+
+    """
+}
+
+// Dike H is really older than dike F, but the rock doesn't show it.
+test "the either-order list doesn't follow what really happened" {
+  expect key_to("hard-14056") == """
+    Key to cliff hard-14056
+
+    One right answer, oldest first
+      D E C M Q L I B G A P J K O N H F
+      Any order that keeps all of the numbered conclusions is right.
+
+    Either order is right
+      Fault A may come before or after: dolostone G, tilting P, erosion surface J, sandstone K, fault N,
+      rock salt O, dike F.
+      Fault N may come before or after: rock salt O, dike F, dike H.
+      Dike F may come before or after: dike H.
+
+    What the contacts show
+       1. D before E. Chert E rests on marl D (9 m across, 6 m up).
+       2. E before C. Gypsum C rests on chert E (38 m across, 10 m up).
+       3. C before M. Chalk M rests on gypsum C (75 m across, 4 m up).
+       4. M before Q. The base of chalk M dips just as gypsum C does (75 m across, 4 m up).
+       5. Q before L. Erosion surface L cuts tilted chalk M, and shale I above it lacks that dip (69 m
+          across, 10 m up).
+       6. L before I. Shale I rests on erosion surface L (69 m across, 10 m up).
+       7. I before B. Conglomerate B rests on shale I (74 m across, 18 m up).
+       8. B before A. Fault A cuts conglomerate B (57 m across, 22 m up).
+       9. B before G. Dolostone G rests on conglomerate B (77 m across, 28 m up).
+      10. G before P. The base of dolostone G dips just as conglomerate B does (77 m across, 28 m up).
+      11. P before J. Erosion surface J cuts tilted dolostone G, and sandstone K above it lacks that dip
+          (71 m across, 32 m up).
+      12. J before K. Sandstone K rests on erosion surface J (71 m across, 32 m up).
+      13. K before N. Fault N cuts sandstone K (40 m across, 28 m up).
+      14. K before O. Rock salt O rests on sandstone K (15 m across, 37 m up).
+      15. O before F. Dike F cuts rock salt O (34 m across, 39 m up).
+      16. A before H. Fault A is cut off by dike H (55 m across, 26 m up).
+      17. O before H. Dike H cuts rock salt O (61 m across, 41 m up).
+
+    """
 }

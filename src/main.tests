@@ -27,6 +27,12 @@ test "dike F of easy-1 is accepted wherever the rock allows it" with scenarios {
   })
 }
 
+test "an answer is accepted though a longer argument would rule it out" with scenarios {
+  with_tool(() => {
+    expect run_command("mark medium-55215 GHJLDICMKBAEF") == CommandResult { stdout: "Accepted.\n" }
+  })
+}
+
 fn refusal(code: Str, answer: Str) -> Text {
   result = run_command("mark {code} {answer}")
   expect result.exit_code == 1
