@@ -95,7 +95,9 @@ as the time or a file. That's true of any one build. That two builds agree is on
 - That a fair cliff is always found.
 - That codes keep their meaning. test/codes.sh pins 500 sheets and keys of each level, from all over
   the seeds that `new` picks, and 63 sheets with small seeds. It would miss a change to one in a
-  hundred of a level's cliffs about once in 150 tries, but one in a thousand more often than not.
+  hundred of a level's cliffs about once in 150 tries, but one in a thousand more often than not. So
+  src/codes.tests also pins codes that get another cliff if a measured limit, such as the room for a
+  letter or the angle between two cuts, moves up or down by half a percent.
 
 ## The code
 In src/, `invent` makes a history, `history` applies it to `geometry`'s exact polygons, and `face`

@@ -191,3 +191,36 @@ test "the either-order list doesn't follow what really happened" {
 
     """
 }
+
+// The cliff that comes before this one is only just passed over, for a glancing cut.
+test "the key to medium-222" {
+  expect key_to("medium-222") == """
+    Key to cliff medium-222
+
+    One right answer, oldest first
+      K B F L G M A D E J H C I
+      Any order that keeps all of the numbered conclusions is right.
+
+    Either order is right
+      Chalk L may come before or after: fault M.
+      Fault M may come before or after: marl G, tilting A.
+      Dike C may come before or after: dike I.
+
+    What the contacts show
+       1. K before B. Shale B rests on limestone K (70 m across, 5 m up).
+       2. B before F. Sandstone F rests on shale B (43 m across, 7 m up).
+       3. F before L. Chalk L rests on sandstone F (6 m across, 7 m up).
+       4. F before M. Fault M cuts sandstone F (61 m across, 16 m up).
+       5. L before G. Marl G rests on chalk L (6 m across, 20 m up).
+       6. G before A. The base of marl G dips just as shale B does (6 m across, 20 m up).
+       7. M before D. Fault M is cut off by erosion surface D (63 m across, 24 m up).
+       8. A before D. Erosion surface D cuts tilted chalk L, and conglomerate E above it lacks that dip
+          (40 m across, 24 m up).
+       9. D before E. Conglomerate E rests on erosion surface D (40 m across, 24 m up).
+      10. E before J. Mudstone J rests on conglomerate E (17 m across, 33 m up).
+      11. J before H. Rock salt H rests on mudstone J (10 m across, 38 m up).
+      12. H before C. Dike C cuts rock salt H (43 m across, 40 m up).
+      13. H before I. Dike I cuts rock salt H (28 m across, 41 m up).
+
+    """
+}

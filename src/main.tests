@@ -46,6 +46,11 @@ test "a wrong answer is told why" with scenarios {
          4. G before F. Dike F cuts sandstone G (63 m across, 22 m up).
 
       """
+    expect refusal("medium-222", "KBMFLGADEJHCI") == """
+      Not accepted. It goes against:
+         4. F before M. Fault M cuts sandstone F (61 m across, 16 m up).
+
+      """
     expect refusal("easy-1", "DCGAHBIE") == "Not accepted: dike F is left out.\n"
     expect refusal("easy-1", "DCGAFHBIEE") == "Not accepted: shale E is listed more than once.\n"
     expect refusal("easy-1", "DCGAFHBIEJ") == "Not accepted: this cliff has no J.\n"

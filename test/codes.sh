@@ -12,6 +12,7 @@ test "$sum" = "3761946523 2862194"
 
 # `new` picks seeds below a million, so this takes 500 from all over that range at each level. A
 # change to one in a hundred of a level's cliffs has about one chance in 150 of missing them all.
+# src/codes.tests has the rare cliffs that are right at a measured limit.
 # Each row has a level, the first of 100 seeds, and a sum of their sheets, of their keys without the
 # one right answer, and of those answers.
 row() {
