@@ -97,7 +97,8 @@ as the time or a file. That's true of any one build. That two builds agree is on
   the seeds that `new` picks, and 63 sheets with small seeds. It would miss a change to one in a
   hundred of a level's cliffs about once in 150 tries, but one in a thousand more often than not. So
   src/codes.tests also pins codes that get another cliff if a measured limit, such as the room for a
-  letter or the angle between two cuts, moves up or down by half a percent.
+  letter or the angle between two cuts, moves up or down by half a percent. The limits that hardly
+  any cliff comes near are tested from both sides on lines that are placed by hand.
 
 ## The code
 In src/, `invent` makes a history, `history` applies it to `geometry`'s exact polygons, and `face`

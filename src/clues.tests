@@ -1,7 +1,9 @@
 import random
+import ./face { Segment }
+import ./geometry { Span }
 import ./history { Event }
 import ./invent { Level }
-import ./model { canyon_below, dike_from, fault_from, planed_to, tilt_by }
+import ./model { canyon_below, dike_from, fault_from, level_seam, planed_to, tilt_by }
 
 fn all_clues(cliff: Face) -> List<Clue> {
   placed = labels.place(cliff)
@@ -141,4 +143,45 @@ test "no clue, however faint, goes against what happened" (level: Level, seed: u
   for clue in clues {
     expect exposure.true_times[clue.fact.older] < exposure.true_times[clue.fact.younger]
   }
+}
+
+// The lengths below help to decide which cliff a code gets, but hardly any cliff comes near them.
+// So each is tried a millimeter short and a millimeter long, on loose lines.
+const bare = Face {
+  kinds: [:layer, :layer, :dike, :dike, :fault, :fault],
+  bodies: [],
+  seams: [],
+  ground: [],
+}
+
+test "a dip takes 3.5 m of bedding to see" {
+  length = each(3499, 3501)
+  cliff = Face { ..bare, seams: [level_seam(length, 0, 1)] }
+  view = View { face: cliff, labels: [], traces: [] }
+  expect (view.dip_of(0) is not none) == (length > 3500)
+}
+
+test "a dike that's cut has to show for 1.4 m on each side" {
+  length = each(1399, 1401)
+  fault = Trace { maker: 4, seams: [level_seam(3000, 2, 0, 4), level_seam(length, 0, 2, 4)] }
+  view = View { face: bare, labels: [], traces: [fault] }
+  expect view.might_end_there(2, fault.first(), fault) == (length < 1400)
+}
+
+test "a wall that cuts a dike has to carry on for 1.4 m past it" {
+  length = each(1399, 1401)
+  wall = Trace { maker: 3, seams: [level_seam(3000, 2, 3), level_seam(length, 0, 3)] }
+  far_wall = Trace { maker: 3, seams: [level_seam(3000, 3, 2)] }
+  view = View { face: bare, labels: [], traces: [wall, far_wall] }
+  expect view.might_end_there(2, wall.first(), wall) == (length < 1400)
+}
+
+test "a fault that's cut has to show for 1.4 m on each side" {
+  length = each(1399, 1401)
+  long = Trace { maker: 4, seams: [level_seam(3000, 0, 0, 4)] }
+  short = Trace { maker: 4, seams: [level_seam(length, 0, 0, 4)] }
+  across = Segment { span: Span(50, 150), line: Line.through(100, 100, 200) }
+  cut = Trace { maker: 5, seams: [Seam { segment: across, below: 0, above: 0, surface: 5 }] }
+  view = View { face: bare, labels: [], traces: [long, short, cut] }
+  expect view.might_branch(long, cut) == (length < 1400)
 }

@@ -29,3 +29,13 @@ test "a layer that's too thin for a label gets none" {
   exposure = face.expose([:deposit(100), :deposit(110), :deposit(200)], edit rng)
   expect place(exposure.face).map(label => exposure.true_times[label.letter]).sorted() == [0, 2]
 }
+
+// This helps to decide which cliff a code gets, but hardly any cliff comes near it. The fault is so
+// short that its label can only go in the middle.
+test "a line's label needs 2 m from its middle to the edge of another" {
+  gap = each(19.99, 20.01)
+  fault = Trace { maker: 1, seams: [model.level_seam(4200, 0, 0, 1)] }
+  cliff = Face { kinds: [:layer, :fault, :fault], bodies: [], seams: fault.seams, ground: [] }
+  other = Label { letter: 2, at: Vec2 { x: 121.0, y: 110.0 + gap } }
+  expect (place_on(fault, cliff, [other]) is not none) == (gap > 20.0)
+}

@@ -1,6 +1,8 @@
 // A plain model of the rock, with no polygons. It follows one point back through the history.
-import ./geometry { Line, Point, Span, Trapezoid }
+import ./face { Seam, Segment }
+import ./geometry { Fraction, Line, Point, Span, Trapezoid }
 import ./history { Event, Reach, Time, world_left, world_right }
+import ./order { Letter }
 
 fn height(line: Line, x: F64) -> F64 { (F64(line.slope) * x + F64(line.intercept)) / 100.0 }
 
@@ -36,7 +38,7 @@ pub fn rock_at(events: [Event], x: F64, y: F64) -> Time? {
   }
 }
 
-// The rest build events for histories that are written by hand.
+// The rest build events and seams, for histories and faces that are written by hand.
 
 pub fn planed_to(level: Int) -> Event {
   :erosion([Reach { span: Span(world_left, world_right), line: Line.level(level) }])
@@ -62,4 +64,10 @@ pub fn fault_from(x: Int, slope: Int, heave: Int) -> Event {
 
 pub fn dike_from(x: Int, slope: Int) -> Event {
   :dike(Line.through(x, 0, slope), Line.through(x - 34 * slope.sign(), 0, slope))
+}
+
+// This runs to the right from 100 across and 100 up.
+pub fn level_seam(millimeters: Int, below: Letter, above: Letter, surface: Letter? = none) -> Seam {
+  span = Span { left: geometry.whole(100), right: Fraction(10_000 + millimeters, 100) }
+  Seam { segment: Segment { span, line: Line.level(100) }, below, above, surface }
 }

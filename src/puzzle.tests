@@ -219,6 +219,10 @@ test "faults glance just if they cross at under 25°, however they lean" (a: Lea
   }
 }
 
+test "faults glance at 24.998°, and not at 25.003°" {
+  expect glances(118, 366) and not glances(114, 343)
+}
+
 test "a cliff is passed over if two faults only cross at its very edge" {
   faults = [model.fault_from(400, 200, 1), model.fault_from(403, -200, 1)]
   expect flaw_in([:deposit(400), faults[0], faults[1], model.planed_to(300)]) == :faint_evidence
