@@ -1,31 +1,18 @@
 # Notes
 
 ## Open questions about the spec
-1. **Should a longer argument count where a second fault is in the way?** As built, the order stays
-   open, as the rule for paths says. So `mark` accepts some answers that can't have happened, which
-   strains rule 5 below. Closing either gap would change keys that may have been printed.
-   - Two faults pass through one plain step on about 1 in 750 medium and hard cliffs. One of them
-     must be younger than the layer, yet an answer may put both before it (medium-55215). The
-     alternative is a new kind of conclusion, such as "F before A, or F before E".
-   - Far more rarely, the order is the same whichever fault did it. So `mark hard-2818
-     HEBADPKNFIJLMGROQC` and `mark medium-28427 BDGFLAHIECKJ` could be refused. The alternative is to
-     disregard a second fault that's known to be older than the unbroken layers or, at a step, than
-     the first fault.
-2. **Should a path be followed from a piece of a fault that has no letter?** As built, it isn't. That
-   left an order open on one of 50,000 hard cliffs (fault D and layer F of hard-29174).
-3. **May two dikes run side by side, touching?** They do on about 1 in 300 medium and 1 in 170 hard
-   cliffs (medium-403). Their shared wall orders neither. Passing those cliffs over would change
-   what their codes mean.
-4. **Should a sheet's code be enough to get its key?** As built, it is, for any student who has the
-   program. The alternative is a secret of the teacher's that goes into the seed.
+None.
 
 ## Rules that must always hold
-1. The key never claims an order that the visible rock doesn't support.
+1. The key never claims an order that the visible rock doesn't support. It gives its one right answer
+   as one of those that are accepted, and doesn't say that it's the true order.
 2. Events that could have happened in either order are accepted both ways.
 3. A layer that has eroded away completely is never asked about.
 4. Each conclusion in the key cites a contact that I can find on the picture.
 5. What really happened is always accepted, and an answer that contradicts a contact never is.
-   That includes a plain step, or a plain unbroken contact, across a fault's path.
+   That includes a plain step, or a plain unbroken contact, across a fault's path. But where a
+   second fault is in the way, or the piece of the fault has no letter, the order stays open. A
+   student isn't marked wrong for missing a longer argument.
 6. The code on a sheet always brings back that same cliff, with the same letters and rocks, and its
    key. Every answer gets the mark that it got before.
 7. The key's one right answer is the order in which the lettered events really happened.
@@ -56,9 +43,9 @@
 - The layers, erosion surfaces and tilts of a puzzle always have just one order. Only faults and
   dikes can have a choice of places.
 - A tilt has no letter on the picture. The legend names it by a layer that it was the first to tip.
-- Faults and dikes that cross do so at 25° or more, but two dikes may run side by side.
+- Faults and dikes that cross do so at 25° or more. Two dikes may touch side by side, and their
+  shared wall orders neither.
 - The key leaves out a conclusion that follows from its others.
-- The key doesn't say that its one right answer is the true order.
 - Each either-order pair can go both ways, but an answer still has to keep every conclusion.
 - An answer's letters may be in either case, with spaces, tabs, commas, semicolons or dashes between.
 - `new` makes its folder, replaces the files of the same code, and picks a random seed below a

@@ -19,6 +19,8 @@ is all that the other commands need:
     canyon mark easy-1 D C G F A H B I E    # Accepted.
     canyon mark easy-1 DCFGAHBIE            # Not accepted. It goes against: 4. G before F. Dike F cuts…
 
+**Anyone who has the program can get the key** from the code on a sheet, and that includes a student.
+
 | Level | Events | Faults and dikes | Buried erosion surfaces | Tilts |
 |-|-|-|-|-|
 | easy | 7 to 9 | 1 | 1 | 0 or 1 |
@@ -39,13 +41,16 @@ Each ringed place needs 0.7 m of clear picture around it, as any plain contact d
 of layer there needn't carry letters. Where the evidence falls short, **the order stays open**, and
 both ways are accepted. That's so if there's less room, if the contact shows on just one side, if
 it's in line but a dike or the canyon interrupts it at the path, if another fault could have made
-the step or moved the path, or if the path is that of a piece of the fault with no letter. An accepted
-answer may then be one that a closer look would rule out (see NOTES.md). Dikes
-have no paths.
+the step or moved the path, or if the path is that of a piece of the fault with no letter. Dikes have
+no paths.
+
+**A student isn't marked wrong for missing a longer argument,** so `mark` accepts a few answers that a
+closer look would rule out. On medium-55215, two faults pass through the step in chert F. At least one
+of them came after F, yet an answer that puts both before it is accepted.
 
 ## What's proved
-**About the key.** These take the contacts that were read from the face as given. They stop at the
-letters and pairs that the key is worded from.
+**About the key.** These take the contacts that were read from the face, and the true time of each
+letter's event, as given. They stop at the letters and pairs that the key is worded from.
 - The key only cites contacts that were found, and that were measured as plain to see.
 - Its conclusions allow exactly the histories that all of the plain contacts allow.
 - One event is taken to precede another only if it does in every such history. Otherwise, if any

@@ -89,6 +89,17 @@ test "a path can't be moved by a fault that erosion cut off beneath it, but can 
   expect not key_to("hard-2818").contains("unbroken")
 }
 
+test "a path isn't followed from a piece of a fault that has no letter" {
+  expect key_to("hard-29174").contains("""
+    Fault D may come before or after: rock salt R, siltstone K, dune sandstone N, tilting I, erosion
+      surface G, breccia F, gypsum Q, tilting J.
+    """)
+}
+
+test "the wall that two dikes share, side by side, orders neither" {
+  expect key_to("medium-403").contains("Dike G may come before or after: dike J.")
+}
+
 test "the right answer doesn't put both faults before a layer that one of them has stepped" {
   expect key_to("medium-55215") == """
     Key to cliff medium-55215
