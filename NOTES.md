@@ -16,14 +16,18 @@ None.
 6. The code on a sheet always brings back that same cliff, with the same letters and rocks, and its
    key. Every answer gets the mark that it got before.
 7. The key's one right answer is the order in which the lettered events really happened.
-8. What really happened has no say in the conclusions, the either-order list or the marking. Only the
-   visible rock does.
+8. What really happened has no say in the conclusions, the either-order list, the marking or the
+   scores. Only the visible rock does.
+9. An answer gets full marks from `grade` exactly when `mark` accepts it.
+10. No student loses more events than the rock requires, so moving one letter of an accepted answer
+    costs one point at most.
+11. Swapping two neighboring letters that could have happened in either order never changes a score.
 
 ## Other rules
 - A student may assume just the ground rules that are printed on the sheet. Faults and dikes form at
   any angle, so a lean alone never dates one against a tilt.
 - The erosion of today's ground isn't an event. Buried erosion surfaces are.
-- There's no partial credit.
+- `mark` gives no partial credit. Only `grade` does.
 - Letters and kinds of rock are dealt at random, and say nothing about age.
 - A contact is plain if it has 0.7 m of clear picture around it (a circle about 3 mm across in
   print), and the rocks and lines that it orders carry their letters. Where one line is cut off
@@ -52,3 +56,12 @@ None.
   million, so that it's short to type.
 - A change to how cliffs are invented, labeled or judged changes what old codes mean. So paths
   have no say in whether a cliff is fair.
+- In a class's file, blank rows above the heading are ignored like any others, and still count in row
+  numbers. A row is blank if all of its cells are, however many it has. One with only an ignored
+  column filled in is bad, since its name is blank.
+- The spaces that are ignored around a cell include tabs, line breaks and no-break spaces. Spaces and
+  tabs may also stand outside its quotes.
+- A quote inside an unquoted cell is broken CSV, and so is a CR with no LF outside quotes. Bad rows
+  above the break are reported with it, and nothing below it is read.
+- A bad row gets one line, with the first reason that applies: its cells, name, answer, then code.
+- `grade` prints a name as it was given, even one that a spreadsheet would take for a formula.
