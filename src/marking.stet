@@ -35,7 +35,7 @@ pub spec fn reverses(answer: [Letter], fact: Fact) -> Bool {
   }
 }
 
-fn is_reversed(answer: [Letter], fact: Fact) -> Bool {
+pub fn is_reversed(answer: [Letter], fact: Fact) -> Bool {
   claim result == reverses(answer, fact)
 
   younger_at = answer.find(fact.younger) else return false

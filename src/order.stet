@@ -116,7 +116,7 @@ pub spec fn comes_before(sequence: [Letter], a: Letter, b: Letter) -> Bool {
   }
 }
 
-fn all_pairs(events: [Letter]) -> List<Pair> {
+pub fn all_pairs(events: [Letter]) -> List<Pair> {
   claim every pair: Pair {
     result.has(pair) == comes_before(events, pair.first, pair.second)
   }

@@ -8,6 +8,7 @@ import ./labels { Label }
 import ./marking { Verdict }
 import ./order { Fact, Letter, Pair, Past, fits }
 import ./rocks { Rock }
+import ./scoring { Score }
 import ./traces
 
 // What's printed on a sheet so that it can be made again, such as medium-4711.
@@ -26,8 +27,8 @@ pub Code is FromText {
   }
 }
 
-// This keeps nothing of the history, so a sheet, a conclusion, the either-order list or a mark
-// can't tell more than the rock does.
+// This keeps nothing of the history, so a sheet, a conclusion, the either-order list, a mark or a
+// score can't tell more than the rock does.
 pub type Puzzle {
   pub readonly code: Code,
   pub readonly face: Face,
@@ -76,6 +77,10 @@ pub fn Puzzle.mark(self, answer: [Letter]) -> Verdict {
       and every clue in @conclusions { not marking.reverses(answer, clue.fact) })
 
   marking.mark(@face.letters(), @facts(), answer)
+}
+
+pub fn Puzzle.score(self, answer: [Letter]) -> Score {
+  scoring.score(@face.letters(), @facts(), answer)
 }
 
 // The pairs that the key lists as right in either order.
