@@ -1,11 +1,13 @@
 // canyon makes geology puzzles: a cliff to read, and a key that cites its contacts.
 import cli
 import io
+import ./grades { Gradebook }
 import ./invent { Level }
 import ./key
 import ./key_page
 import ./marking
 import ./puzzle { Code, Invention, Puzzle }
+import ./roster
 import ./sheet
 
 // Makes puzzles that ask for the order of events in a canyon wall.
@@ -14,6 +16,7 @@ type Command =
   | sheet(code: Code)                 // print the student's sheet, as SVG
   | key(code: Code)                   // print the key, as text
   | mark(code: Code, letters: Words)  // mark an answer, given oldest first
+  | grade(file: cli.File)             // score a class, from a CSV of name, code and answer
 
 type Words = List<Text> where it.size > 0
 
@@ -43,12 +46,24 @@ fn mark(code: Code, letters: Str) -> u8 {
   if verdict is :accepted { 0 } else { 1 }
 }
 
+fn grade(file: Path) -> u8 {
+  text = io.read_text(file) catch e { return io.report(2, "canyon: {e}") }
+  students = roster.parse(text) catch e {
+    for reason in e.reasons { io.print_error("canyon: {reason}") }
+    return 2
+  }
+
+  io.write_stdout(Gradebook(students).to_csv())
+  0
+}
+
 fn run(command: Command) -> u8 {
   match command {
     :new(folder, options) => save_new(folder.path(), options)
     :sheet(code) => io.write_stdout(sheet.draw(Puzzle(code)))
     :key(code) => io.write_stdout(key.text(Invention(code)))
     :mark(code, letters) => return mark(code, letters.join(" "))
+    :grade(file) => return grade(file.path())
   }
 
   0
