@@ -1,4 +1,5 @@
 // Scores a whole class, and words the results for the teacher.
+import ./key
 import ./order
 import ./puzzle { Code, Puzzle }
 import ./roster { Student }
@@ -54,4 +55,27 @@ fn csv_line(cells: [Text]) -> Text { cells.map(csv_cell).join(",") + "\n" }
 
 fn csv_cell(cell: Text) -> Text {
   if cell.find_in(needs_quotes) is none { cell } else { `"` + cell.replace(`"`, `""`) + `"` }
+}
+
+// What to teach again: the conclusions that students went against, cliff by cliff.
+pub fn Gradebook.missed(self) -> Text {
+  @cliffs.map((code, made) => missed_on(made, @scores_on(code))).join("\n")
+}
+
+fn Gradebook.scores_on(self, cliff: Code) -> List<Score> {
+  @grades.filter_map(((_, grade)) => {
+    if grade is :scored(code, score) and code == cliff { score } else { none }
+  })
+}
+
+fn missed_on(made: Puzzle, scores: [Score]) -> Text {
+  accepted = scores.count(score => score.is_full())
+  var output = "Cliff {made.code}: {accepted} of {scores.size} accepted\n"
+  var misses = Map<Size, Int>()
+  for at in scores.flat_map(score => score.against) { misses.increment(at) }
+  for miss in misses.entry_list().sorted_by(entry => (-entry.value, entry.key)) {
+    output += "  {miss.value} against {miss.key + 1}. {key.conclusion(made, miss.key).words}\n"
+  }
+
+  output
 }

@@ -37,7 +37,7 @@ fn open_pairs(made: Puzzle) -> List<Paragraph> {
   })
 }
 
-fn conclusion(made: Puzzle, at: Size) -> Paragraph {
+pub fn conclusion(made: Puzzle, at: Size) -> Paragraph {
   clue = made.conclusions[at]
   (older, younger) = (order.name(clue.fact.older), order.name(clue.fact.younger))
   reason = sentence("{contact(made, clue)} ({position(clue)})")

@@ -16,7 +16,7 @@ type Command =
   | sheet(code: Code)                 // print the student's sheet, as SVG
   | key(code: Code)                   // print the key, as text
   | mark(code: Code, letters: Words)  // mark an answer, given oldest first
-  | grade(file: cli.File)             // score a class, from a CSV of name, code and answer
+  | grade(file: cli.File, Grade)      // score a class, from a CSV of name, code and answer
 
 type Words = List<Text> where it.size > 0
 
@@ -25,8 +25,13 @@ data New {
   seed: u64?,              // make this cliff, in place of a random one
 }
 
+data Grade {
+  missed: Bool,  // list the conclusions that students went against, in place of the scores
+}
+
 Command is cli.Cli
 New is cli.Cli { level as "--level" }
+Grade is cli.Cli
 
 fn save_new(folder: Path, options: New) {
   code = Code { level: options.level, seed: options.seed else u64(Random.below(1_000_000)) }
@@ -46,14 +51,15 @@ fn mark(code: Code, letters: Str) -> u8 {
   if verdict is :accepted { 0 } else { 1 }
 }
 
-fn grade(file: Path) -> u8 {
+fn grade(file: Path, options: Grade) -> u8 {
   text = io.read_text(file) catch e { return io.report(2, "canyon: {e}") }
   students = roster.parse(text) catch e {
     for reason in e.reasons { io.print_error("canyon: {reason}") }
     return 2
   }
 
-  io.write_stdout(Gradebook(students).to_csv())
+  book = Gradebook(students)
+  io.write_stdout(if options.missed { book.missed() } else { book.to_csv() })
   0
 }
 
@@ -63,7 +69,7 @@ fn run(command: Command) -> u8 {
     :sheet(code) => io.write_stdout(sheet.draw(Puzzle(code)))
     :key(code) => io.write_stdout(key.text(Invention(code)))
     :mark(code, letters) => return mark(code, letters.join(" "))
-    :grade(file) => return grade(file.path())
+    :grade(file, options) => return grade(file.path(), options)
   }
 
   0

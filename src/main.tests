@@ -133,13 +133,13 @@ test "a folder that can't be made is reported" with scenarios {
   })
 }
 
-fn grade_file(class: Str) -> CommandResult {
+fn grade_file(class: Str, options: Str = "") -> CommandResult {
   write_file("class.csv", class)
-  run_command("grade class.csv")
+  run_command("grade class.csv {options}")
 }
 
-fn graded(class: Str) -> Text {
-  result = grade_file(class)
+fn graded(class: Str, options: Str = "") -> Text {
+  result = grade_file(class, options)
   expect result.exit_code == 0 and result.stderr == ""
   result.stdout
 }
@@ -301,5 +301,40 @@ test "a class's file that can't be read is reported" with scenarios {
     write_file("exam/latin-1.csv", concat(["name,code,answer\nSi", [0xe8], "ge,,\n"]))
     failed = run_command("grade {name}")
     expect failed.exit_code == 2 and failed.stdout == "" and failed.stderr.contains(name)
+  })
+}
+
+test "--missed lists each cliff's conclusions, with the most missed first" with scenarios {
+  with_tool(() => {
+    class = """
+      name,code,answer
+      Seat 1,medium-2027,GLIMKAECJBFDH
+      Seat 2,easy-1,DCGFAHBIE
+      Seat 3,medium-2027,GLIMKCJBFEADH
+      Seat 4,medium-2027,GLIMAKECJBFHD
+      Seat 5,,
+      Seat 6,Medium-2027,GLIMKACEJBFDH
+      Seat 7,medium-2027,LGIMKAECJBFHD
+      Seat 8,easy-1,
+      Seat 9,easy-1,EDCGAHFBIE
+
+      """
+    expect graded(class, "--missed") == """
+      Cliff medium-2027: 1 of 5 accepted
+        3 against 13. H before D. Dike D cuts dike H (34 m across, 34 m up).
+        2 against 8. E before C. Erosion surface C cuts tilted marl I, and siltstone J above it lacks that dip (69 m across, 24 m up).
+        1 against 1. G before L. Conglomerate L rests on breccia G (68 m across, 8 m up).
+        1 against 7. A before C. Fault A is cut off by erosion surface C (48 m across, 25 m up).
+
+      Cliff easy-1: 1 of 3 accepted
+
+      """
+  })
+}
+
+test "--missed prints nothing if nobody sat the exam" with scenarios {
+  with_tool(() => {
+    expect graded("name,code,answer\n", "--missed") == ""
+    expect graded("name,code,answer\nSeat 1,,\n", "--missed") == ""
   })
 }
