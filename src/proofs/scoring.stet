@@ -1,0 +1,78 @@
+// Shows that the search keeps the best choice of events.
+part of scoring
+
+spec fn has_no_clash(kept: [Letter], clashes: Set<Pair>) -> Bool {
+  every first in kept {
+    every second in kept { not (first < second and clashes.has(Pair { first, second })) }
+  }
+}
+
+spec fn compatible_with(first: Letter, rest: [Letter], clashes: Set<Pair>) -> [Letter] {
+  rest.filter(second => not clashes.has(Pair { first, second }))
+}
+
+// A choice that has the first event has nothing else but what's compatible with it.
+proof fn only_compatible_count(first: Letter, rest: [Letter], clashes: Set<Pair>, kept: [Letter]) {
+  require kept.has(first), has_no_clash(kept, clashes), every event in rest { first < event }
+  claim count_kept(rest, kept) == count_kept(compatible_with(first, rest, clashes), kept)
+}
+
+proof fn count_from_first(events: [Letter], kept: [Letter]) {
+  require events.size > 0
+  claim count_kept(events, kept) == Int(kept.has(events[0])) + count_kept(events[1..], kept)
+}
+
+// The first event, with the best of those that are compatible, is the best choice that has it.
+proof fn keeping_first(events: [Letter], clashes: Set<Pair>, compatible: [Letter], best: [Letter]) {
+  require events.size > 0, is_alphabetical(events)
+  require compatible == compatible_with(events[0], events[1..], clashes)
+  require is_choice_of(compatible, best), has_no_clash(best, clashes)
+  require every other: List<Letter> {
+    if has_no_clash(other, clashes) { is_preferred(compatible, best, other) }
+  }
+
+  spec kept = [events[0]] + best
+  claim is_choice_of(events, kept) and has_no_clash(kept, clashes)
+  claim every other: List<Letter> {
+    if has_no_clash(other, clashes) and other.has(events[0]) { is_preferred(events, kept, other) }
+  } by {
+    only_compatible_count(events[0], events[1..], clashes, other)
+    count_from_first(events, other)
+    prove is_preferred(compatible, best, other)
+  }
+
+  prove has_no_clash(kept, clashes)
+  only_compatible_count(events[0], events[1..], clashes, kept)
+  count_from_first(events, kept)
+  count_same(compatible, event => kept.has(event), event => best.has(event))
+}
+
+// Of the best choice with the first event and the best without it, the right one is preferred.
+proof fn better_of_two(
+  events: [Letter],
+  with_first: [Letter],
+  without_first: [Letter],
+  other: [Letter],
+) {
+  require events.size > 0, is_alphabetical(events)
+  require every event in without_first { events[1..].has(event) }
+  require if other.has(events[0]) {
+    is_preferred(events, with_first, other)
+  } else {
+    is_preferred(events[1..], without_first, other)
+  }
+
+  claim if with_first.size > without_first.size {
+    is_preferred(events, with_first, other)
+  } else {
+    is_preferred(events, without_first, other)
+  }
+
+  count_from_first(events, other)
+}
+
+proof fn only_listed_count(events: [Letter], answer: [Letter], kept: [Letter]) {
+  require every event in kept { answer.count(letter => letter == event) == 1 }
+  claim count_kept(events, kept)
+    == count_kept(events.filter(event => answer.count(letter => letter == event) == 1), kept)
+}
