@@ -80,7 +80,11 @@ pub fn Puzzle.mark(self, answer: [Letter]) -> Verdict {
 }
 
 pub fn Puzzle.score(self, answer: [Letter]) -> Score {
-  scoring.score(@face.letters(), @facts(), answer)
+  claim result.is_full() == (@mark(answer) is :accepted)
+
+  (facts, events) = (@facts(), @face.letters())
+  proof scoring.full_marks_mean_accepted(events, facts, answer)
+  scoring.score(events, facts, answer)
 }
 
 // The pairs that the key lists as right in either order.

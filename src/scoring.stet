@@ -196,3 +196,81 @@ fn most_without_clash(events: [Letter], clashes: Set<Pair>) -> List<Letter> {
 
   best
 }
+
+pub proof fn full_marks_mean_accepted(events: [Letter], facts: [Fact], answer: [Letter]) {
+  require is_alphabetical(events), marking.is_well_posed(events, facts)
+  claim score(events, facts, answer).is_full() == (marking.mark(events, facts, answer) is :accepted)
+
+  kept = kept_events(events, facts, answer)
+  found = score(events, facts, answer)
+  if marking.mark(events, facts, answer) is :accepted {
+    accepted_answer_keeps_all(events, facts, answer)
+    prove is_preferred(events, kept, events)
+    prove kept.size == events.size
+    prove found.unknown.is_empty()
+  } else if found.is_full() {
+    prove kept.size == events.size
+    prove every event in events { kept.has(event) }
+    prove marking.lists_each_once(answer, events)
+    prove every fact in facts { not marking.reverses(answer, fact) }
+  }
+}
+
+// `moved` is an accepted answer whose letter at `from` has been moved to `to`.
+pub proof fn moving_a_letter_costs_one_point_at_most(
+  events: [Letter],
+  facts: [Fact],
+  right: [Letter],
+  moved: [Letter],
+  from: Size,
+  to: Size,
+) {
+  require is_alphabetical(events), marking.is_well_posed(events, facts)
+  require marking.mark(events, facts, right) is :accepted
+  require from < right.size, to < moved.size
+  require moved[to] == right[from], moved.without(to) == right.without(from)
+  claim score(events, facts, moved).points >= events.size - 1
+
+  others = events.filter(event => event != right[from])
+  accepted_answer_keeps_all(events, facts, right)
+  prove every a in others {
+    every b in others {
+      if comes_before(moved, a, b) { comes_before(right, a, b) }
+    }
+  } by {
+    removal_keeps_order(moved, to, a, b)
+    removal_keeps_order(right, from, a, b)
+  }
+
+  prove every event in others { moved.count(letter => letter == event) == 1 } by {
+    removal_keeps_count(moved, to, event)
+    removal_keeps_count(right, from, event)
+  }
+
+  prove may_keep(facts, moved, others)
+  all_but_one(events, right[from])
+  prove is_preferred(events, kept_events(events, facts, moved), others)
+}
+
+pub proof fn swapping_an_open_pair_keeps_the_score(
+  events: [Letter],
+  facts: [Fact],
+  answer: [Letter],
+  swapped: [Letter],
+  at: Size,
+) {
+  require is_alphabetical(events),
+    at + 1 < answer.size,
+    order.is_open(facts, answer[at], answer[at + 1])
+  require swapped == answer.with_item_at(at, answer[at + 1]).with_item_at(at + 1, answer[at])
+  claim score(events, facts, swapped).points == score(events, facts, answer).points
+
+  (before, after) = (kept_events(events, facts, answer), kept_events(events, facts, swapped))
+  swap_keeps_choice(facts, answer, swapped, at, before)
+  swap_keeps_choice(facts, swapped, answer, at, after)
+  prove is_preferred(events, before, after) and is_preferred(events, after, before)
+  prove before.size == after.size
+  prove every letter: Letter { swapped.has(letter) == answer.has(letter) }
+  prove score(events, facts, swapped).unknown.is_empty()
+    == score(events, facts, answer).unknown.is_empty()
+}

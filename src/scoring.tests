@@ -95,3 +95,16 @@ test "a shuffled answer on a real cliff loses what the model loses" (level: Leve
   rng.shuffle(edit answer)
   expect made.score(answer).lost == model_lost(answer.size, made.facts(), answer)
 }
+
+test "a moved letter costs one point, unless `mark` accepts it" (level: Level, seed: u64) {
+  set_time_limit(120s)
+  made = Puzzle(Code { level, seed })
+  right = order.some_order(made.facts(), made.face.letters())
+  for from, letter in right {
+    for to in 0..right.size {
+      var moved = right[..from] + right[from + 1..]
+      moved.insert(to, letter)
+      expect made.score(moved).points == right.size - Int(made.mark(moved) is not :accepted)
+    }
+  }
+}

@@ -76,3 +76,54 @@ proof fn only_listed_count(events: [Letter], answer: [Letter], kept: [Letter]) {
   claim count_kept(events, kept)
     == count_kept(events.filter(event => answer.count(letter => letter == event) == 1), kept)
 }
+
+proof fn accepted_answer_keeps_all(events: [Letter], facts: [Fact], answer: [Letter]) {
+  require marking.is_well_posed(events, facts), marking.mark(events, facts, answer) is :accepted
+  claim may_keep(facts, answer, events) and count_kept(events, events) == events.size
+
+  prove every a: Letter, b: Letter {
+    if comes_before(answer, a, b) { not follows(facts, b, a) }
+  } by {
+    marking.accepted_answer_keeps_chains(events, facts, answer, a, b)
+  }
+}
+
+proof fn removal_keeps_order(answer: [Letter], at: Size, a: Letter, b: Letter) {
+  require at < answer.size, a != answer[at], b != answer[at]
+  claim comes_before(answer.without(at), a, b) == comes_before(answer, a, b)
+
+  prove every i in 0..answer.size {
+    i == at or answer[i] == answer.without(at)[if i < at { i } else { i - 1 }]
+  }
+}
+
+proof fn removal_keeps_count(answer: [Letter], at: Size, event: Letter) {
+  require at < answer.size, event != answer[at]
+  claim answer.without(at).count(letter => letter == event)
+    == answer.count(letter => letter == event)
+}
+
+proof fn all_but_one(events: [Letter], left_out: Letter) {
+  require events.count(event => event == left_out) == 1
+  claim count_kept(events, events.filter(event => event != left_out)) == events.size - 1
+}
+
+proof fn swap_keeps_choice(
+  facts: [Fact],
+  answer: [Letter],
+  swapped: [Letter],
+  at: Size,
+  kept: [Letter],
+) {
+  require at + 1 < answer.size, not follows(facts, answer[at], answer[at + 1])
+  require swapped == answer.with_item_at(at, answer[at + 1]).with_item_at(at + 1, answer[at])
+  require may_keep(facts, answer, kept)
+  claim may_keep(facts, swapped, kept)
+
+  prove every event in kept { swapped.count(letter => letter == event) == 1 }
+  prove every a: Letter, b: Letter {
+    if comes_before(swapped, a, b) {
+      comes_before(answer, a, b) or a == answer[at + 1] and b == answer[at]
+    }
+  }
+}
