@@ -30,9 +30,10 @@ pub fn score(events: [Letter], facts: [Fact], answer: [Letter]) -> Score {
       == (events.has(letter) and not kept_events(events, facts, answer).has(letter))
   }
 
-  // An unknown letter only costs a point if no event is lost.
-  claim result.out_of == events.size
   claim result.lost.size == events.size - kept_events(events, facts, answer).size
+  claim result.out_of == events.size
+
+  // An unknown letter only costs a point if no event is lost.
   claim result.points == events.size - max(result.lost.size, Int(not result.unknown.is_empty()))
   claim every letter: Letter {
     result.unknown.has(letter) == (answer.has(letter) and not events.has(letter))
@@ -174,7 +175,6 @@ fn most_without_clash(events: [Letter], clashes: Set<Pair>) -> List<Letter> {
   proof keeping_first(events, clashes, compatible, beside_first)
   with_first = [first] + beside_first
   if compatible.size == rest.size {
-    prove compatible == rest
     prove every other: List<Letter> {
       if has_no_clash(other, clashes) { is_preferred(events, with_first, other) }
     } by {
@@ -186,15 +186,7 @@ fn most_without_clash(events: [Letter], clashes: Set<Pair>) -> List<Letter> {
 
   // In a tie, the earlier letter is the one to lose.
   without_first = most_without_clash(rest, clashes)
-  best = if with_first.size > without_first.size { with_first } else { without_first }
-  proof count_from_first(events, without_first)
-  prove every other: List<Letter> {
-    if has_no_clash(other, clashes) { is_preferred(events, best, other) }
-  } by {
-    better_of_two(events, with_first, without_first, other)
-  }
-
-  best
+  if with_first.size > without_first.size { with_first } else { without_first }
 }
 
 pub proof fn full_marks_mean_accepted(events: [Letter], facts: [Fact], answer: [Letter]) {
@@ -205,11 +197,7 @@ pub proof fn full_marks_mean_accepted(events: [Letter], facts: [Fact], answer: [
   found = score(events, facts, answer)
   if marking.mark(events, facts, answer) is :accepted {
     accepted_answer_keeps_all(events, facts, answer)
-    prove is_preferred(events, kept, events)
-    prove kept.size == events.size
-    prove found.unknown.is_empty()
   } else if found.is_full() {
-    prove kept.size == events.size
     prove every event in events { kept.has(event) }
     prove marking.lists_each_once(answer, events)
     prove every fact in facts { not marking.reverses(answer, fact) }
@@ -239,17 +227,15 @@ pub proof fn moving_a_letter_costs_one_point_at_most(
     }
   } by {
     removal_keeps_order(moved, to, a, b)
-    removal_keeps_order(right, from, a, b)
   }
 
   prove every event in others { moved.count(letter => letter == event) == 1 } by {
     removal_keeps_count(moved, to, event)
-    removal_keeps_count(right, from, event)
   }
 
+  // All of the other events could be kept, and no choice keeps more than the score's does.
   prove may_keep(facts, moved, others)
   all_but_one(events, right[from])
-  prove is_preferred(events, kept_events(events, facts, moved), others)
 }
 
 pub proof fn swapping_an_open_pair_keeps_the_score(

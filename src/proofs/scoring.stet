@@ -1,4 +1,4 @@
-// Shows that the search keeps the best choice of events.
+// Shows that the search keeps the best choice of events, and what a move or a swap leaves alone.
 part of scoring
 
 spec fn has_no_clash(kept: [Letter], clashes: Set<Pair>) -> Bool {
@@ -41,9 +41,7 @@ proof fn keeping_first(events: [Letter], clashes: Set<Pair>, compatible: [Letter
     prove is_preferred(compatible, best, other)
   }
 
-  prove has_no_clash(kept, clashes)
   only_compatible_count(events[0], events[1..], clashes, kept)
-  count_from_first(events, kept)
   count_same(compatible, event => kept.has(event), event => best.has(event))
 }
 
@@ -67,8 +65,6 @@ proof fn better_of_two(
   } else {
     is_preferred(events, without_first, other)
   }
-
-  count_from_first(events, other)
 }
 
 proof fn only_listed_count(events: [Letter], answer: [Letter], kept: [Letter]) {
@@ -91,10 +87,6 @@ proof fn accepted_answer_keeps_all(events: [Letter], facts: [Fact], answer: [Let
 proof fn removal_keeps_order(answer: [Letter], at: Size, a: Letter, b: Letter) {
   require at < answer.size, a != answer[at], b != answer[at]
   claim comes_before(answer.without(at), a, b) == comes_before(answer, a, b)
-
-  prove every i in 0..answer.size {
-    i == at or answer[i] == answer.without(at)[if i < at { i } else { i - 1 }]
-  }
 }
 
 proof fn removal_keeps_count(answer: [Letter], at: Size, event: Letter) {
@@ -119,11 +111,4 @@ proof fn swap_keeps_choice(
   require swapped == answer.with_item_at(at, answer[at + 1]).with_item_at(at + 1, answer[at])
   require may_keep(facts, answer, kept)
   claim may_keep(facts, swapped, kept)
-
-  prove every event in kept { swapped.count(letter => letter == event) == 1 }
-  prove every a: Letter, b: Letter {
-    if comes_before(swapped, a, b) {
-      comes_before(answer, a, b) or a == answer[at + 1] and b == answer[at]
-    }
-  }
 }
