@@ -4,7 +4,7 @@
 dikes, and draws the cliff that's left. Then it reads the order of events back from the picture
 alone, so the key only concludes what a student could see, and cites the contact for each conclusion.
 The key's "One right answer" is the order in which the events really happened. That order has no say
-in the rest of the key, or in the marking.
+in the rest of the key, the marking or the scores.
 
     stet build -o tmp/canyon && PATH="$PWD/tmp:$PATH"
 
@@ -18,6 +18,8 @@ is all that the other commands need:
     canyon key easy-1                       # prints its key as text
     canyon mark easy-1 D C G F A H B I E    # Accepted.
     canyon mark easy-1 DCFGAHBIE            # Not accepted. It goes against: 4. G before F. Dike F cuts…
+    canyon grade class.csv                  # prints a whole class's scores, with partial credit
+    canyon grade class.csv --missed         # prints what to teach again
 
 **Anyone who has the program can get the key** from the code on a sheet, and that includes a student.
 
@@ -27,7 +29,51 @@ is all that the other commands need:
 | medium (the default) | 11 to 13 | 3 | 1 | 0 or 1 |
 | hard | 15 to 18 | 4 | 2 | 1 or 2 |
 
-It exits with 1 if an answer isn't accepted, 2 for a bad command line, and 3 if it can't write.
+It exits with 1 if `mark` doesn't accept an answer, 2 for a bad command line or a class's file that
+can't be graded, and 3 if it can't write.
+
+## Grading a class
+Save the answers from a spreadsheet as UTF-8 CSV, with the columns `name`, `code` and `answer` in any
+order and case. Other columns, blank rows and spaces around a cell are ignored. Rows may have
+different codes, or the same name. A name with neither code nor answer is an absent student.
+
+    name,code,answer
+    Seat 1,easy-1,DCGAHFBIE
+    Seat 6,easy-1,CDGAHFBEI
+    Seat 7,,
+
+For that file, `canyon grade` prints:
+
+    name,code,score,out_of,percent,lost,against,unknown
+    Seat 1,easy-1,9,9,100,,,
+    Seat 6,easy-1,7,9,78,C E,1 9,
+    Seat 7,,,,,,,
+
+**Each event is worth one point,** and an answer gets full marks exactly when `mark` accepts it.
+- An event that's left out, or listed more than once, is `lost`.
+- Of the others, as few as possible are lost, so that no two that remain are against the key's order.
+  That includes two that a chain of conclusions joins, even through lost events.
+- If there's a choice, it's the one whose sorted list of lost letters comes first in the alphabet.
+- A letter that the cliff doesn't have is `unknown`. It's passed over, but limits the score to one
+  below full marks.
+
+Seat 6 goes `against` the key's conclusions 1 (D before C) and 9 (I before E). One event of each pair
+has to go, and the alphabet picks C and E. The other seven are in order, so that's 7 of 9, or 78
+percent. Halves are rounded up. `against` only has conclusions whose two letters are each listed once.
+
+**Shuffled letters earn about 40 to 50 percent,** since some fall in order by chance. Allow for that
+when you turn scores into grades. The average is about 47 on easy cliffs, 43 on medium and 38 on hard.
+
+With `--missed`, it prints how many students went against each conclusion, for each cliff, with the
+most missed first. Absent students aren't counted.
+
+    Cliff easy-1: 1 of 2 accepted
+      1 against 1. D before C. Chalk C rests on dolostone D (62 m across, 3 m up).
+      1 against 9. I before E. Shale E rests on breccia I (24 m across, 38 m up).
+
+A row is bad if it has the wrong number of cells, a blank name, an answer that `mark` can't read, a bad
+code, or an answer with no code. Each is reported by its number in the spreadsheet, and nobody is
+graded until they're mended.
 
 ## Faults that stop short of a layer
 A fault's path is its line, carried straight on upward from where it ends. A contact where one layer
@@ -66,6 +112,18 @@ letter's event, as given. They stop at the letters and pairs that the key is wor
 
 The last two need conclusions that fit the true history, which the first check below ensures.
 
+**About scores.** These take an answer's letters and the key's conclusions as given, and stop at the
+numbers and letters that a student's row is printed from.
+- An answer gets full marks exactly when `mark` accepts it.
+- The events that aren't lost are each listed once, and no two are against a chain of conclusions. No
+  other such choice loses fewer, or as few with letters that come earlier in the alphabet.
+- Each lost event costs a point. Unknown letters cost one point in all, and only if no event is lost.
+- Moving one letter of an accepted answer costs one point at most.
+- In any answer, swapping two neighboring letters that no chain joins leaves the points the same.
+- A conclusion is in `against` exactly when its letters are each listed once, the wrong way around. A
+  letter is in `unknown` exactly when the answer has it and the cliff doesn't.
+- The percent is the nearest whole one, with halves rounded up.
+
 **About eroded layers.** These take the polygons to be where the history put them, and stop at the
 face that the sheet is drawn from.
 - If an erosion cuts at least as deep as all that's left of a layer, that layer gets no letter,
@@ -97,6 +155,9 @@ as the time or a file. That's true of any one build. That two builds agree is on
 - That the printed key and the saved one both show the true order as their one right answer.
 - That the numbers on a key's picture cover no letter, ring or other number.
 - Reading an answer's letters, and that the commands pass the right cliff to the proved parts.
+- Reading a class's file, printing its scores with their lists sorted, and all of `--missed`.
+- That a thousand scrambled answers on ten hard cliffs take under five seconds (about one).
+  test/grades.py times that, and works out each of those rows again from the printed key.
 - That a fair cliff is always found.
 - That codes keep their meaning. test/codes.sh pins 500 sheets and keys of each level, from all over
   the seeds that `new` picks, and 63 sheets with small seeds. It would miss a change to one in a
@@ -109,6 +170,7 @@ as the time or a file. That's true of any one build. That two builds agree is on
 In src/, `invent` makes a history, `history` applies it to `geometry`'s exact polygons, and `face`
 keeps what's in view. `traces`, `labels` and `clues` read the face, and `order` and `marking` reason
 from the clues. `puzzle` picks a fair cliff, which `picture`, `sheet`, `key` and `key_page` present.
+For a class, `roster` reads the file, `scoring` scores an answer, and `grades` words the results.
 The claims are beside the code, and src/proofs/ has their longer lemmas.
 
 In test/, cliff.py reads a sheet's SVG and orders.py works the sheet, both for pictures.py.
