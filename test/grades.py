@@ -8,11 +8,16 @@ import os
 import random
 import re
 import subprocess
-import time
 
 
 def canyon(*args):
     return subprocess.check_output([os.environ["PROGRAM"], *args], text=True)
+
+
+def processor_seconds():
+    """Returns the time that canyon has used. A clock would also count the other scripts."""
+    used = os.times()
+    return used.children_user + used.children_system
 
 
 def scrambled(right, rng):
@@ -76,9 +81,9 @@ def main():
     with open("class.csv", "w") as file:
         print("name,code,answer", *[row for row, _ in students], sep="\n", file=file)
 
-    start = time.monotonic()
+    start = processor_seconds()
     printed = canyon("grade", "class.csv").splitlines()[1:]
-    seconds = time.monotonic() - start
+    seconds = processor_seconds() - start
     print(f"{len(printed)} answers took {seconds:.2f} s")
     assert seconds < 5 and len(printed) == len(students)
     for found, (row, expected) in zip(printed, students):
