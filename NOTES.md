@@ -1,7 +1,11 @@
 # Notes
 
 ## Open questions about the spec
-None.
+- **Should `--given` go on past a box that the rock doesn't settle?** Box 4 of easy-1 may hold A or F.
+  Printing either would claim an order that the rock doesn't support, and shut out a right answer,
+  against rules 1 and 2. The ticket says "up to N", so the letters stop there, and `--given 7` gives
+  `D C G _ _ _ _ _ _`. Leaving a gap, as in `D C G _ _ _ B _ _`, would keep the rules too, but the
+  ticket asks for "the oldest few events".
 
 ## Rules that must always hold
 1. The key never claims an order that the visible rock doesn't support. It gives its one right answer
@@ -16,12 +20,15 @@ None.
 6. The code on a sheet always brings back that same cliff, with the same letters and rocks, and its
    key. Every answer gets the mark that it got before.
 7. The key's one right answer is the order in which the lettered events really happened.
-8. What really happened has no say in the conclusions, the either-order list, the marking or the
-   scores. Only the visible rock does.
+8. What really happened has no say in the conclusions, the either-order list, the letters given on
+   a sheet, the marking or the scores. Only the visible rock does.
 9. An answer gets full marks from `grade` exactly when `mark` accepts it.
 10. No student loses more events than the rock requires, so moving one letter of an accepted answer
     costs one point at most.
 11. Swapping two neighboring letters that could have happened in either order never changes a score.
+12. A letter is only printed in a box if every accepted answer has it in that box. The last two boxes
+    are always empty.
+13. The key's "Given on the sheet" line shows exactly what the sheet's boxes show.
 
 ## Other rules
 - A student may assume just the ground rules that are printed on the sheet. Faults and dikes form at
@@ -54,6 +61,7 @@ None.
 - An answer's letters may be in either case, with spaces, tabs, commas, semicolons or dashes between.
 - `new` makes its folder, replaces the files of the same code, and picks a random seed below a
   million, so that it's short to type.
+- Where `--given N` fills fewer than N boxes, there's no warning. The key's line shows how many.
 - A change to how cliffs are invented, labeled or judged changes what old codes mean. So paths
   have no say in whether a cliff is fair.
 - In a class's file, blank rows above the heading are ignored like any others, and still count in row
