@@ -139,3 +139,10 @@ pub proof fn only_chains_rule_out_an_order(events: [Letter], facts: [Fact], a: L
     accepted_answer_keeps_chains(events, facts, answer, a, b)
   }
 }
+
+// Returns the letters that every accepted answer begins with.
+pub fn settled_start(events: [Letter], facts: [Fact]) -> List<Letter> {
+  right = order.some_order(facts, events)
+  first_open = right.find_where(event => events.any(other => order.is_open(facts, event, other)))
+  right[..first_open else right.size]
+}

@@ -14,6 +14,13 @@ expect verdict("AB") == :missing(2)
 expect verdict("ABCB") == :repeated(1)
 expect verdict("ABCZ") == :unknown(25)
 
+expect settled_start([2, 1, 0], facts) == [0]
+expect settled_start([0, 1, 2], facts + [Fact { older: 2, younger: 1 }]) == [0, 2, 1]
+expect settled_start([], []).is_empty()
+
+// Nothing dates D, so it could even come before A.
+expect settled_start([0, 1, 2, 3], facts).is_empty()
+
 expect parse(each("a z B", "A\tZ\tb", "a;z;b", "A-Z-B", " a, z -b; ")) == [0, 25, 1]
 
 // An arrow could mean "older" or "younger", so it isn't guessed at.

@@ -111,6 +111,15 @@ spec fn Puzzle.may_come_before(self, a: Letter, b: Letter) -> Bool {
   marking.may_come_before(@face.letters(), @facts(), a, b)
 }
 
+const fewest_empty_boxes = 2
+
+// The letters to print in the first answer boxes. They stop at a box that more than one event could
+// fill, since any letter there would shut out a right answer.
+pub fn Puzzle.head_start(self, wanted: Size) -> List<Letter> {
+  room = max(@face.kinds.size - fewest_empty_boxes, 0)
+  marking.settled_start(@face.letters(), @facts()).first_items(min(wanted, room))
+}
+
 // A puzzle and the history behind it. Other modules can only see the order of its lettered events.
 pub type Invention {
   pub readonly puzzle: Puzzle,
