@@ -61,6 +61,7 @@
 - An answer's letters may be in either case, with spaces, tabs, commas, semicolons or dashes between.
 - `new` makes its folder, replaces the files of the same code, and picks a random seed below a
   million, so that it's short to type.
+- The N of `--given` goes by its value, so 03 and +3 both save files that are named with `given-3`.
 - Where `--given N` fills fewer than N boxes, there's no warning. The key's line shows how many.
 - A change to how cliffs are invented, labeled or judged changes what old codes mean. So paths
   have no say in whether a cliff is fair.

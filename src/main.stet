@@ -13,16 +13,21 @@ import ./sheet
 // Makes puzzles that ask for the order of events in a canyon wall.
 type Command =
   | new(folder: cli.File, New)        // save a sheet and its key in a folder, as SVG
-  | sheet(code: Code)                 // print the student's sheet, as SVG
+  | sheet(code: Code, Print)          // print the student's sheet, as SVG
   | key(code: Code)                   // print the key, as text
   | mark(code: Code, letters: Words)  // mark an answer, given oldest first
   | grade(file: cli.File, Grade)      // score a class, from a CSV of name, code and answer
 
 type Words = List<Text> where it.size > 0
+type Given = Int where 0 <= it <= 99
 
 data New {
   level: Level = :medium,  // how much has happened to the cliff
   seed: u64?,              // make this cliff, in place of a random one
+}
+
+data Print {
+  given: Given = 0,  // fill in up to N answer boxes, from the oldest end
 }
 
 data Grade {
@@ -31,6 +36,7 @@ data Grade {
 
 Command is cli.Cli
 New is cli.Cli { level as "--level" }
+Print is cli.Cli
 Grade is cli.Cli
 
 fn save_new(folder: Path, options: New) {
@@ -66,7 +72,7 @@ fn grade(file: Path, options: Grade) -> u8 {
 fn run(command: Command) -> u8 {
   match command {
     :new(folder, options) => save_new(folder.path(), options)
-    :sheet(code) => io.write_stdout(sheet.draw(Puzzle(code)))
+    :sheet(code, options) => io.write_stdout(sheet.draw(Puzzle(code), options.given))
     :key(code) => io.write_stdout(key.text(Invention(code)))
     :mark(code, letters) => return mark(code, letters.join(" "))
     :grade(file, options) => return grade(file.path(), options)

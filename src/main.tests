@@ -133,6 +133,28 @@ test "a folder that can't be made is reported" with scenarios {
   })
 }
 
+test "--given adds letters to a sheet's first boxes, and changes nothing else" with scenarios {
+  with_tool(() => {
+    letters = """
+      <text x='29' y='30' text-anchor='middle' font-size='22'
+        font-weight='bold'>D</text><text x='93' y='30' text-anchor='middle' font-size='22'
+        font-weight='bold'>C</text>
+      """
+    (plain, helped) = (run_command("sheet easy-1"), run_command("sheet easy-1 --given 2"))
+    expect helped.stdout.count(letters) == 1 and helped.stdout.replace(letters, "") == plain.stdout
+    expect run_command("sheet easy-1 --given +2") == helped
+    for zero in ["0", "-0"] { expect run_command("sheet easy-1 --given {zero}") == plain }
+  })
+}
+
+test "--given only takes a whole number from 0 to 99" with scenarios {
+  value = each("100", "-1", "two", "2.5", "1e1", "0x3", "18446744073709551619", "")
+  with_tool(() => {
+    refused = run_command("sheet easy-1 --given {value}")
+    expect refused.exit_code == 2 and refused.stdout == "" and refused.stderr.contains("--given")
+  })
+}
+
 fn grade_file(class: Str, options: Str = "") -> CommandResult {
   write_file("class.csv", class)
   run_command("grade class.csv {options}")

@@ -15,7 +15,7 @@ const ground_rules: List<Text> = [
   "A fault is younger than layers that are stepped across its path, and older than layers that cross it unbroken.",
 ]
 
-pub fn draw(made: Puzzle) -> Text {
+pub fn draw(made: Puzzle, given: Size = 0) -> Text {
   count = made.face.kinds.size
   var parts: List<Html> = [
     svg.title(left, 48, "Read the Canyon Wall"),
@@ -45,7 +45,7 @@ pub fn draw(made: Puzzle) -> Text {
       y + 24,
       "Where the rock doesn't show which of two events came first, either order is right.",
     ),
-    svg.moved(svg.point(left, y + 40), answer_boxes(count)),
+    svg.moved(svg.point(left, y + 40), answer_boxes(count, made.head_start(given))),
   ]
   svg.page("Read the Canyon Wall: cliff {made.code}", svg.letter_height, parts)
 }
@@ -67,7 +67,7 @@ fn caption(made: Puzzle, letter: Letter) -> Text {
   }
 }
 
-fn answer_boxes(count: Int) -> Html {
+fn answer_boxes(count: Int, head_start: [Letter]) -> Html {
   pitch = min(face.width / count, 64)
   size = pitch - 6
   var boxes = List<Html>()
@@ -75,6 +75,20 @@ fn answer_boxes(count: Int) -> Html {
     boxes.push("<rect x='{at * pitch}' width='{size}' height='44' rx='4'/>")
   }
 
+  var letters = List<Html>()
+  for at, letter in head_start {
+    middle = F64(at * pitch) + F64(size) / 2.0
+    letters.push(given_letter(middle, letter))
+  }
+
   ends = [svg.text(0, 64, "oldest"), svg.text_ending_at((count - 1) * pitch + size, 64, "youngest")]
-  "<g fill='none' stroke='#1d1a17'>{boxes}</g>{Html.join(ends)}"
+  "<g fill='none' stroke='#1d1a17'>{boxes}</g>{letters}{Html.join(ends)}"
+}
+
+// A capital of this size is 16 high, so this baseline centers it in a box of 44.
+fn given_letter(x: F64, letter: Letter) -> Html {
+  """
+    <text x='{svg.number(x)}' y='30' text-anchor='middle' font-size='22'
+      font-weight='bold'>{order.name(letter)}</text>
+    """
 }

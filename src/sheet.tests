@@ -19,6 +19,6 @@ test "the fullest sheet gives the rule about a fault's path, and still fits its 
   expect page.contains("stepped across its path, and older than layers that cross it unbroken.")
 
   // The boxes and their captions are 64 high, which leaves as much margin as the title has.
-  expect page.contains("translate(60 1067)'>{answer_boxes(18).xml()}")
+  expect page.contains("translate(60 1067)'>{answer_boxes(18, []).xml()}")
   expect page.contains("0 0 900 1164")
 }
