@@ -9,20 +9,33 @@ import ./puzzle { Invention, Puzzle }
 pub data Paragraph { number: Int? = none, words: Text }
 pub data Section { heading: Text, paragraphs: List<Paragraph> }
 
-pub fn sections(invention: Invention) -> List<Section> {
+pub fn sections(invention: Invention, given: Size) -> List<Section> {
   made = invention.puzzle
   conclusions = List.filled_by(made.conclusions.size, at => conclusion(made, at))
   [
     Section {
       heading: "One right answer, oldest first",
-      paragraphs: [
-        Paragraph { words: invention.true_order().map(order.name).join(" ") },
-        Paragraph { words: "Any order that keeps all of the numbered conclusions is right." },
-      ],
+      paragraphs: right_answer(invention, given),
     },
     Section { heading: "Either order is right", paragraphs: open_pairs(made) },
     Section { heading: "What the contacts show", paragraphs: conclusions },
   ]
+}
+
+fn right_answer(invention: Invention, given: Size) -> List<Paragraph> {
+  var paragraphs: List<Paragraph> = [
+    Paragraph { words: invention.true_order().map(order.name).join(" ") },
+    Paragraph { words: "Any order that keeps all of the numbered conclusions is right." },
+  ]
+  if given > 0 { paragraphs.push(given_boxes(invention.puzzle, given)) }
+
+  paragraphs
+}
+
+fn given_boxes(made: Puzzle, given: Size) -> Paragraph {
+  var boxes = made.head_start(given).map(order.name)
+  boxes.grow_to(made.face.kinds.size, "_")
+  Paragraph { words: "Given on the sheet: {boxes.join(" ")}" }
 }
 
 fn open_pairs(made: Puzzle) -> List<Paragraph> {
@@ -84,9 +97,9 @@ fn meters(decimeters: F64) -> Text { "{(decimeters / 10.0).to_fixed(0)} m" }
 
 fn sentence(words: Str) -> Text { "{words[..1].upper_ascii()}{words[1..]}." }
 
-pub fn text(invention: Invention) -> Text {
+pub fn text(invention: Invention, given: Size = 0) -> Text {
   var output = "Key to cliff {invention.puzzle.code}\n"
-  for section in sections(invention) {
+  for section in sections(invention, given) {
     output += "\n{section.heading}\n"
     for paragraph in section.paragraphs { output += paragraph.indented() }
   }

@@ -16,7 +16,7 @@ const ring_radius = 7.0
 const row_height = 21
 const characters_per_row = 118.0
 
-pub fn draw(invention: Invention) -> Text {
+pub fn draw(invention: Invention, given: Size = 0) -> Text {
   made = invention.puzzle
   var parts: List<Html> = [
     svg.title(left, 48, "Read the Canyon Wall: key"),
@@ -31,7 +31,7 @@ pub fn draw(invention: Invention) -> Text {
   }
 
   var y = picture.bottom + 20
-  for section in key.sections(invention) {
+  for section in key.sections(invention, given) {
     y += row_height + 14
     parts.push(svg.heading(left, y, section.heading))
     for paragraph in section.paragraphs {

@@ -14,7 +14,7 @@ import ./sheet
 type Command =
   | new(folder: cli.File, New)        // save a sheet and its key in a folder, as SVG
   | sheet(code: Code, Print)          // print the student's sheet, as SVG
-  | key(code: Code)                   // print the key, as text
+  | key(code: Code, Print)            // print the key, as text
   | mark(code: Code, letters: Words)  // mark an answer, given oldest first
   | grade(file: cli.File, Grade)      // score a class, from a CSV of name, code and answer
 
@@ -73,7 +73,7 @@ fn run(command: Command) -> u8 {
   match command {
     :new(folder, options) => save_new(folder.path(), options)
     :sheet(code, options) => io.write_stdout(sheet.draw(Puzzle(code), options.given))
-    :key(code) => io.write_stdout(key.text(Invention(code)))
+    :key(code, options) => io.write_stdout(key.text(Invention(code), options.given))
     :mark(code, letters) => return mark(code, letters.join(" "))
     :grade(file, options) => return grade(file.path(), options)
   }
