@@ -24,6 +24,7 @@ type Given = Int where 0 <= it <= 99
 data New {
   level: Level = :medium,  // how much has happened to the cliff
   seed: u64?,              // make this cliff, in place of a random one
+  given: Given = 0,        // fill in up to N answer boxes, from the oldest end
 }
 
 data Print {
@@ -42,10 +43,11 @@ Grade is cli.Cli
 fn save_new(folder: Path, options: New) {
   code = Code { level: options.level, seed: options.seed else u64(Random.below(1_000_000)) }
   invention = Invention(code)
+  name = if options.given > 0 { "{code}-given-{options.given}" } else { code.text() }
   io.make_folders(folder)
-  io.save("{folder}/{code.text()}.svg", sheet.draw(invention.puzzle))
-  io.save("{folder}/{code.text()}-key.svg", key_page.draw(invention))
-  io.write_stdout("Saved {code}.svg and {code}-key.svg\n")
+  io.save("{folder}/{name}.svg", sheet.draw(invention.puzzle, options.given))
+  io.save("{folder}/{name}-key.svg", key_page.draw(invention, options.given))
+  io.write_stdout("Saved {name}.svg and {name}-key.svg\n")
 }
 
 fn mark(code: Code, letters: Str) -> u8 {

@@ -254,11 +254,47 @@ test "a box stays empty if dike F or gypsum A could fill it" with scenarios {
   })
 }
 
+test "new names its files for the N that was asked for" with scenarios {
+  with_tool(() => {
+    expect printed("new exam --level easy --seed 6 --given 20")
+      == "Saved easy-6-given-20.svg and easy-6-given-20-key.svg\n"
+    expect read_file("exam/easy-6-given-20.svg") == printed("sheet easy-6 --given 20")
+    expect read_file("exam/easy-6-given-20-key.svg") is some(page)
+      and page.contains(">Given on the sheet: B C A D G _ _</text>")
+    expect read_file("exam/easy-6.svg") is none and read_file("exam/easy-6-key.svg") is none
+  })
+}
+
+test "new only replaces the ordinary files if N is 0" with scenarios {
+  with_tool(() => {
+    for name in ["easy-1", "easy-1-key"] { write_file("exam/{name}.svg", "old") }
+    expect printed("new exam --level easy --seed 1 --given 03")
+      == "Saved easy-1-given-3.svg and easy-1-given-3-key.svg\n"
+    expect read_file("exam/easy-1.svg") == "old" and read_file("exam/easy-1-key.svg") == "old"
+
+    expect printed("new exam --level easy --seed 1 --given 0")
+      == "Saved easy-1.svg and easy-1-key.svg\n"
+    expect run_command("new plain --level easy --seed 1").exit_code == 0
+    for name in ["easy-1", "easy-1-key"] {
+      expect read_file("exam/{name}.svg") == read_file("plain/{name}.svg")
+    }
+  })
+}
+
 test "--given only takes a whole number from 0 to 99" with scenarios {
-  command = each("sheet easy-1", "key easy-1")
+  command = each("sheet easy-1", "key easy-1", "new exam --level easy --seed 1")
   value = each("100", "-1", "two", "2.5", "1e1", "0x3", "18446744073709551619", "")
   with_tool(() => {
     refused = run_command("{command} --given {value}")
+    expect refused.exit_code == 2 and refused.stdout == "" and refused.stderr.contains("--given")
+  })
+}
+
+test "mark and grade don't take --given" with scenarios {
+  command = each("mark easy-1 DCGAHFBIE", "grade class.csv")
+  with_tool(() => {
+    write_file("class.csv", "name,code,answer\n")
+    refused = run_command("{command} --given 3")
     expect refused.exit_code == 2 and refused.stdout == "" and refused.stderr.contains("--given")
   })
 }

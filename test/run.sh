@@ -16,3 +16,9 @@ status=0
 "$PROGRAM" mark $code "$backward" > verdict || status=$?
 test $status = 1
 grep -q 'It goes against' verdict
+
+# A bad head start is refused before even the folder is made.
+status=0
+"$PROGRAM" new refused --given 100 || status=$?
+test $status = 2
+test ! -e refused
