@@ -140,9 +140,32 @@ pub proof fn only_chains_rule_out_an_order(events: [Letter], facts: [Fact], a: L
   }
 }
 
+// Whether every accepted answer has this letter in this place.
+pub spec fn is_settled(events: [Letter], facts: [Fact], at: Int, letter: Letter) -> Bool {
+  every answer: List<Letter> {
+    if mark(events, facts, answer) is :accepted { 0 <= at < answer.size and answer[at] == letter }
+  }
+}
+
 // Returns the letters that every accepted answer begins with.
 pub fn settled_start(events: [Letter], facts: [Fact]) -> List<Letter> {
+  proved require is_well_posed(events, facts)
+  claim every at, letter in result { is_settled(events, facts, at, letter) }
+  claim every letter: Letter { not is_settled(events, facts, result.size, letter) }
+
   right = order.some_order(facts, events)
   first_open = right.find_where(event => events.any(other => order.is_open(facts, event, other)))
-  right[..first_open else right.size]
+  end = first_open else right.size
+  prove mark(events, facts, right) is :accepted
+  prove every answer: List<Letter> {
+    if mark(events, facts, answer) is :accepted { start_alike(answer, right, end) }
+  } by {
+    answers_start_alike(events, facts, right, answer, end)
+  }
+
+  prove if end < right.size { not is_settled(events, facts, end, right[end]) } by {
+    open_event_can_move(events, facts, right, end)
+  }
+
+  right[..end]
 }

@@ -116,8 +116,22 @@ const fewest_empty_boxes = 2
 // The letters to print in the first answer boxes. They stop at a box that more than one event could
 // fill, since any letter there would shut out a right answer.
 pub fn Puzzle.head_start(self, wanted: Size) -> List<Letter> {
+  claim every at in 0..result.size { at < wanted and at < @face.kinds.size - 2 }
+
+  // Whichever right answer a student has in mind, it fits the letters that are printed.
+  claim every at, letter in result { @is_settled(at, letter) }
+
+  // No letter is held back without one of those reasons.
+  claim if result.size < wanted and result.size < @face.kinds.size - 2 {
+    every letter: Letter { not @is_settled(result.size, letter) }
+  }
+
   room = max(@face.kinds.size - fewest_empty_boxes, 0)
   marking.settled_start(@face.letters(), @facts()).first_items(min(wanted, room))
+}
+
+spec fn Puzzle.is_settled(self, at: Int, letter: Letter) -> Bool {
+  marking.is_settled(@face.letters(), @facts(), at, letter)
 }
 
 // A puzzle and the history behind it. Other modules can only see the order of its lettered events.

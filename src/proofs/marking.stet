@@ -1,4 +1,5 @@
-// Builds an accepted answer that has two events in a chosen order.
+// Builds an accepted answer that has two events in a chosen order, and shows how far all accepted
+// answers agree.
 part of marking
 
 proof fn unchained_order_is_accepted(events: [Letter], facts: [Fact], a: Letter, b: Letter) {
@@ -47,5 +48,66 @@ proof fn share_keeps_order(answer: [Letter], is_late: [Bool], side: Bool, fact: 
 
   if answer.size > 0 {
     share_keeps_order(answer[..answer.size - 1], is_late, side, fact)
+  }
+}
+
+spec fn start_alike(answer: [Letter], right: [Letter], end: Int) -> Bool {
+  end <= answer.size and end <= right.size and every at in 0..end { answer[at] == right[at] }
+}
+
+spec fn starts_chained(events: [Letter], facts: [Fact], right: [Letter], end: Int) -> Bool {
+  end <= right.size and every at in 0..end {
+    every other in events { not order.is_open(facts, right[at], other) }
+  }
+}
+
+proof fn each_has_one_place(events: [Letter], answer: [Letter]) {
+  require lists_each_once(answer, events)
+  claim every event in events { answer.has(event) }
+  claim every i in 0..answer.size {
+    every j in i + 1..answer.size { answer[i] != answer[j] }
+  }
+}
+
+// Where two accepted answers first differ, each has its own letter before the other's, so no chain
+// joins those two.
+proof fn answers_start_alike(
+  events: [Letter],
+  facts: [Fact],
+  right: [Letter],
+  answer: [Letter],
+  end: Size,
+) {
+  require is_well_posed(events, facts), starts_chained(events, facts, right, end)
+  require mark(events, facts, right) is :accepted, mark(events, facts, answer) is :accepted
+  claim start_alike(answer, right, end)
+
+  if end == 0 { return }
+  last = end - 1
+  answers_start_alike(events, facts, right, answer, last)
+  each_has_one_place(events, right)
+  each_has_one_place(events, answer)
+  prove last < answer.size
+  if answer[last] != right[last] {
+    accepted_answer_keeps_chains(events, facts, answer, answer[last], right[last])
+    accepted_answer_keeps_chains(events, facts, right, right[last], answer[last])
+  }
+}
+
+proof fn open_event_can_move(events: [Letter], facts: [Fact], right: [Letter], at: Size) {
+  require is_well_posed(events, facts), mark(events, facts, right) is :accepted
+  require at < right.size, starts_chained(events, facts, right, at)
+  require any other in events { order.is_open(facts, right[at], other) }
+  claim not is_settled(events, facts, at, right[at])
+
+  other = events.first_where(each => order.is_open(facts, right[at], each)) else return
+  unchained_order_is_accepted(events, facts, other, right[at])
+  prove every answer: List<Letter> {
+    if mark(events, facts, answer) is :accepted and comes_before(answer, other, right[at]) {
+      at >= answer.size or answer[at] != right[at]
+    }
+  } by {
+    answers_start_alike(events, facts, right, answer, at)
+    each_has_one_place(events, answer)
   }
 }
