@@ -87,7 +87,6 @@ proof fn answers_start_alike(
   answers_start_alike(events, facts, right, answer, last)
   each_has_one_place(events, right)
   each_has_one_place(events, answer)
-  prove last < answer.size
   if answer[last] != right[last] {
     accepted_answer_keeps_chains(events, facts, answer, answer[last], right[last])
     accepted_answer_keeps_chains(events, facts, right, right[last], answer[last])
