@@ -4,7 +4,7 @@
 dikes, and draws the cliff that's left. Then it reads the order of events back from the picture
 alone, so the key only concludes what a student could see, and cites the contact for each conclusion.
 The key's "One right answer" is the order in which the events really happened. That order has no say
-in the rest of the key, the marking or the scores.
+in the rest of the key, the letters given on a sheet, the marking or the scores.
 
     stet build -o tmp/canyon && PATH="$PWD/tmp:$PATH"
 
@@ -31,6 +31,29 @@ is all that the other commands need:
 
 It exits with 1 if `mark` doesn't accept an answer, 2 for a bad command line or a class's file that
 can't be graded, and 3 if it can't write.
+
+## Giving a head start
+With `--given N`, a sheet has up to N of its answer boxes filled in, from the oldest end. Nothing else
+on it changes, not even its code. N is from 0 to 99, and 0 is the same as leaving the option out.
+
+    canyon new exam --level easy --seed 1 --given 3
+    canyon sheet easy-1 --given 3
+    canyon key easy-1 --given 3
+
+The first saves exam/easy-1-given-3.svg and exam/easy-1-given-3-key.svg, and leaves the ordinary two
+files alone. The key, printed or saved, gets a line that shows every box:
+
+    Given on the sheet: D C G _ _ _ _ _ _
+
+**You may get fewer than N letters,** though the files are still named for N, so look at that line.
+- The last two boxes always stay empty.
+- The letters stop at the first box that more than one event could fill, since printing one there
+  would shut out a right answer. Box 4 of easy-1 may hold A or F, so it never gets more than three.
+  That's common: about a third of easy and medium cliffs, and three quarters of hard ones, stop at
+  three letters or fewer.
+
+`mark` and `grade` don't take the option. **Type the whole row, printed letters included.** Those earn
+points like any others.
 
 ## Grading a class
 Save the answers from a spreadsheet as UTF-8 CSV, with the columns `name`, `code` and `answer` in any
@@ -112,6 +135,12 @@ letter's event, as given. They stop at the letters and pairs that the key is wor
 
 The last two need conclusions that fit the true history, which the first check below ensures.
 
+**About a head start.** These take the key's conclusions as given, and stop at the list of letters that
+the sheet's boxes and the key's line are made from.
+- Every accepted answer has each given letter in that same box.
+- There are at most N letters, and none is in the last two boxes.
+- They only stop sooner than that at a box on which the accepted answers don't all agree.
+
 **About scores.** These take an answer's letters and the key's conclusions as given, and stop at the
 numbers and letters that a student's row is printed from.
 - An answer gets full marks exactly when `mark` accepts it.
@@ -153,6 +182,9 @@ as the time or a file. That's true of any one build. That two builds agree is on
   - It works the sheet without the key, and has to find no order for any either-order pair. It
     follows the same rules as the program, so it wouldn't find one that takes a longer argument.
 - That the printed key and the saved one both show the true order as their one right answer.
+- That the key's "Given on the sheet" line, printed or saved, shows just what the sheet's boxes do,
+  and that nothing else on the sheet changes. test/boxes.py reads 78 such sheets back from their SVG.
+- Reading `--given`, and which files `new` saves with it.
 - That the numbers on a key's picture cover no letter, ring or other number.
 - Reading an answer's letters, and that the commands pass the right cliff to the proved parts.
 - Reading a class's file, printing its scores with their lists sorted, and all of `--missed`.
