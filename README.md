@@ -118,50 +118,53 @@ closer look would rule out. On medium-55215, two faults pass through the step in
 of them came after F, yet an answer that puts both before it is accepted.
 
 ## What's proved
-**About the key.** These take the contacts that were read from the face, and the true time of each
-letter's event, as given. They stop at the letters and pairs that the key is worded from.
-- The key only cites contacts that were found, and that were measured as plain to see.
-- Its conclusions allow exactly the histories that all of the plain contacts allow.
-- One event is taken to precede another only if it does in every such history. Otherwise, if any
-  history fits, one has them the other way around.
-- An answer is accepted exactly when it lists each event once and reverses no conclusion. So every
-  order in which the events could have happened is accepted, and none is that reverses two events
-  which a chain of conclusions joins.
+The proofs cover the reasoning, from a list of contacts to conclusions, marks and scores. **Finding
+those contacts on the picture is only tested,** and so is reading what you type, and wording and
+drawing what's printed. The proofs also rely on the contacts fitting what really happened, which is
+checked on every run.
+
+**About the key**
+- It only cites contacts that were found, and that were measured as plain to see.
+- Its conclusions allow exactly the orders that all of those plain contacts allow, cited or not.
+- An answer is accepted exactly when it lists each event once, has no other letter, and reverses no
+  conclusion. So every order that those contacts allow is accepted.
+- No accepted answer goes against a chain of conclusions, as C before A goes against "A before B" and
+  "B before C".
 - The reason for a refusal is true: that letter is unknown, left out or repeated, or those are all of
   the conclusions that the answer reverses.
 - A pair is on the either-order list exactly when one accepted answer has it one way around, and
   another has it the other way.
-- The one right answer is accepted, and has the letters in the order of their events' true times.
+- The one right answer has the letters in the order of the times recorded for their events. The check
+  on every run is what ensures that it's accepted.
 
-The last two need conclusions that fit the true history, which the first check below ensures.
-
-**About a head start.** These take the key's conclusions as given, and stop at the list of letters that
-the sheet's boxes and the key's line are made from.
-- Every accepted answer has each given letter in that same box.
-- There are at most N letters, and none is in the last two boxes.
+**About a head start**
+- Every accepted answer begins with the given letters, in the same order.
+- There are at most N letters, and none is for the last two boxes.
 - They only stop sooner than that at a box on which the accepted answers don't all agree.
 
-**About scores.** These take an answer's letters and the key's conclusions as given, and stop at the
-numbers and letters that a student's row is printed from.
+**About scores**
 - An answer gets full marks exactly when `mark` accepts it.
-- The events that aren't lost are each listed once, and no two are against a chain of conclusions. No
-  other such choice loses fewer, or as few with letters that come earlier in the alphabet.
+- The events that aren't lost are each listed once, and no two are against a chain of conclusions.
+- As few events as possible are lost. In a tie, the lost letters are those that come first in the
+  alphabet.
 - Each lost event costs a point. Unknown letters cost one point in all, and only if no event is lost.
 - Moving one letter of an accepted answer costs one point at most.
-- In any answer, swapping two neighboring letters that no chain joins leaves the points the same.
-- A conclusion is in `against` exactly when its letters are each listed once, the wrong way around. A
-  letter is in `unknown` exactly when the answer has it and the cliff doesn't.
+- In any answer, swapping two neighboring letters that may come in either order leaves the points the
+  same.
+- A conclusion is in `against` exactly when its letters are each listed once, the wrong way around.
+- A letter is in `unknown` exactly when the answer has it and the cliff doesn't.
 - The percent is the nearest whole one, with halves rounded up.
 
-**About eroded layers.** These take the polygons to be where the history put them, and stop at the
-face that the sheet is drawn from.
+**About eroded layers**
 - If an erosion cuts at least as deep as all that's left of a layer, that layer gets no letter,
-  whatever happens afterward.
-- Each layer that has a letter, or that a tilt is named by, has a polygon inside the picture's frame.
-- Every polygon has some area, even where a cut runs exactly along a contact.
+  whatever happens afterward. That each event puts the rock in the right place is only tested.
+- Each layer that has a letter, or that a tilt is named by, has a piece inside the picture's frame.
+- Every piece of rock has some area, even where a cut runs exactly along a contact. That enough of a
+  layer shows to carry its letter is checked on every run.
 
-**About codes.** A puzzle carries the code that it was made from, and nothing else goes into it, such
-as the time or a file. That's true of any one build. That two builds agree is only tested.
+**About codes**
+- A puzzle carries the code that it was made from, and nothing else goes into it, such as the time or
+  a file. That a code keeps its cliff in another build of the program is only tested.
 
 ## What's checked on every run
 - No contact on the chosen cliff was read in a way that goes against its true history. If one was,
