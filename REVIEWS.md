@@ -42,3 +42,56 @@ All of these keep to README.md and NOTES.md, but could hurt a teacher.
    step is real, but the words seem to deny it. It was the only such key of the 90,000.
 
 medium-55215 still accepts both faults before chert F, as the owner has already decided.
+
+## 2027-01-08, at 3dd468a
+**No bug found.** Questions 1 and 2 come closest, and are bugs if the owner reads SPEC.md strictly.
+
+### What I tried
+- 55,000 histories with one of a key's conclusions reversed, for seeds 0 to 999 of each level, played
+  in a scratch copy to see whether they leave the same cliff. The only ones that did had a layer settle
+  after a fault or a tilt. That's questions 1 and 2, and the steps that the owner has already ruled on.
+- 49,602 cliffs, a tenth of them with seeds of up to 64 bits, against their hidden histories. Each right
+  answer was the true order, and each rock's letter was on that rock. No two histories were the same,
+  letters said nothing about age, and no number covered a letter, a ring or the heading.
+- Every either-order pair on those cliffs that touches. Each was two dikes side by side, a dike and a
+  layer that a fault had brought together, or a layer that meets a fault at just one point.
+- The longest lines of those keys, measured in a browser. All fit the page.
+- 3,000 codes in two older builds. The pictures and legends are as at 3bc62a3, and the whole sheets and
+  printed keys are as at d7cee77, before `--given`.
+- 12,000 class files, with shuffled columns, line breaks in cells and a quarter of them damaged, against
+  a reader written from NOTES.md. It agreed on each name, refusal and bad row's number.
+- A class of 150 with a hard cliff each (14 seconds), odd spellings of codes, dashes among `mark`'s
+  arguments, folders with `..` or odd names, and a link in place of a sheet or a key.
+
+### For the owner to decide
+1. **May a student suppose that a layer settled against a fault's scarp?** On medium-57, mudstone F
+   lies only on the low side of fault M. Letting M slip before F settles leaves exactly the same rock,
+   yet `mark medium-57 HJKAEIBCLGMFD` is refused: "Fault M cuts mudstone F." A dike has to show on both
+   sides to count as cut, but a layer doesn't. That's so on 15 easy, 80 medium and 112 hard cliffs of
+   each 1,000. I don't call it a bug, since the fault's heavy line runs along F's edge, and a textbook
+   would read that as a cut. But no ground rule says that layers never settle against a scarp.
+2. **Is a dipping base enough to show that a layer was tilted?** On easy-17, sandstone D is a wedge on
+   the low side of tilted siltstone B, and its top has eroded. Letting it settle level after tilting C
+   leaves exactly the same contacts, yet `mark easy-17 IEBCDGFAH` is refused: "The base of sandstone D
+   dips just as siltstone B does." Its base is B's top, which dips either way. Only the turn of D's
+   pattern tells them apart, which neither the sheet nor the key mentions, and I can't see it in
+   sandstone's dots. 2,046 of the 3,000 cliffs have such a layer, and on 164 it's sandstone.
+3. **Should a contact that's in line on both sides of a dike date a fault?** README.md says that it
+   doesn't. On medium-494870, fault J ends at dike A, below erosion surface B, and the layers above
+   have no step. Yet `GKHDEBLICFJA`, with J after all of them, is accepted. About 1 in 130 hard cliffs
+   and 1 in 1,300 medium ones leave a fault open against a contact that's in line across its path.
+4. **Should the sheet's last ground rule allow for a second fault?** On medium-85, fault D has split
+   fault B, and the top of F runs unbroken across the path of B's lower piece (68 m across, 36 m up).
+   A student who follows that piece puts B before F, and is refused. The key is right, since B's upper
+   piece cuts F. About 1 in 15 medium and hard cliffs have such a piece.
+5. **Should `grade` warn when an answer seems to be for another cliff?** Every seed is a cliff, so a
+   mistyped code is graded, and so is one that a spreadsheet counted up as it was filled down. The right
+   answer to easy-17 gets 56 percent under easy-19, with nothing in `unknown`.
+6. **Should `grade` read text that was pasted, or saved with semicolons?** An en dash, a no-break space
+   or a line break between one answer's letters stops the whole class, though the cell looks right.
+   A file headed `name;code;answer` gets just "the name column is missing".
+
+### Left over from the last review
+Both cliffs that test/pictures.py rejects are the script's own misreadings. On hard-115643, a fault ends
+at the wall that two dikes share, and the script takes both to have cut it off. On hard-337648, a stroke
+about a millimeter long makes it split fault L in two.
