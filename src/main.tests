@@ -153,6 +153,30 @@ fn printed(command: Str) -> Text {
   result.stdout
 }
 
+test "the sheet rules out a layer that settled level on a tilted one" with scenarios {
+  with_tool(() => {
+    expect refusal("easy-17", "IEBCDGFAH").contains("D before C. The base of sandstone D dips")
+    expect printed("sheet easy-17").contains(
+      "A layer dips like the one that it rests on, unless an erosion surface lies between them."
+    )
+  })
+}
+
+test "the sheet rules out a layer that settled against a fault" with scenarios {
+  with_tool(() => {
+    expect refusal("medium-57", "HJKAEIBCLGMFD").contains("F before M. Fault M cuts mudstone F")
+    expect printed("sheet medium-57").contains("A layer that lies alongside a fault was cut by it.")
+  })
+}
+
+test "the sheet warns that a path may have been shifted" with scenarios {
+  with_tool(() => {
+    expect printed("key medium-85").contains("B before D. Fault B is cut off by fault D")
+    expect printed("sheet medium-85")
+      .contains("A fault shifts the path of any older fault that it crosses.")
+  })
+}
+
 test "--given adds one line to the key, unless it's 0" with scenarios {
   with_tool(() => {
     expect printed("key easy-1 --given 3") == """
