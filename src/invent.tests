@@ -26,10 +26,20 @@ test "nothing settles against a fault or a dike" (level: Level, seed: u32) {
   (kinds, times) = (exposure.face.kinds, exposure.true_times)
   for seam in exposure.face.seams {
     if seam.surface is some(surface) {
-      if kinds[surface] is :fault { expect times[seam.above] < times[surface] }
+      if kinds[surface] is :fault {
+        expect times[seam.below] < times[surface] and times[seam.above] < times[surface]
+      }
     } else if kinds[seam.below] is :dike and kinds[seam.above] is :layer {
       expect times[seam.above] < times[seam.below]
     }
+  }
+}
+
+test "no tilt comes between a layer and the one that it simply rests on" (level: Level, seed: u32) {
+  (events, exposure) = exposed(level, seed)
+  (cliff, times) = (exposure.face, exposure.true_times)
+  for seam in cliff.seams.filter(each => cliff.is_bedding(each)) {
+    expect not events[times[seam.below]..times[seam.above]].any(event => event is :tilt(_))
   }
 }
 
