@@ -29,10 +29,11 @@
 12. A letter is only printed in a box if every accepted answer has it in that box. The last two boxes
     are always empty.
 13. The key's "Given on the sheet" line shows exactly what the sheet's boxes show.
+14. Every ground rule that's printed on the sheet is true of every cliff, and the key assumes nothing
+    else.
 
 ## Other rules
-- A student may assume just the ground rules that are printed on the sheet. Faults and dikes form at
-  any angle, so a lean alone never dates one against a tilt.
+- Faults and dikes form at any angle, so a lean alone never dates one against a tilt.
 - The erosion of today's ground isn't an event. Buried erosion surfaces are.
 - `mark` gives no partial credit. Only `grade` does.
 - Letters and kinds of rock are dealt at random, and say nothing about age.

@@ -13,7 +13,12 @@ const ground_rules: List<Text> = [
   "Layers that dip alike were tilted together, before any erosion that left them under layers with another dip.",
   "A dike is a sheet of molten rock that hardened. Dikes and faults can form at any angle.",
   "A fault is younger than layers that are stepped across its path, and older than layers that cross it unbroken.",
+  "A layer dips like the one that it rests on, unless an erosion surface lies between them.",
+  "A layer that lies alongside a fault was cut by it. A fault shifts the path of any older fault that it crosses.",
 ]
+
+// With more than this, a sheet of 18 events would run into its bottom margin.
+const rule_height = 18
 
 pub fn draw(made: Puzzle, given: Size = 0) -> Text {
   count = made.face.kinds.size
@@ -35,17 +40,19 @@ pub fn draw(made: Puzzle, given: Size = 0) -> Text {
 
   y += rows * 36 + 50
   parts.push(svg.heading(left, y, "What you may assume"))
-  for at, rule in ground_rules { parts.push(svg.text(left, y + 24 + at * 21, "• {rule}")) }
+  for at, rule in ground_rules {
+    parts.push(svg.text(left, y + 21 + at * rule_height, "• {rule}"))
+  }
 
-  y += ground_rules.size * 21 + 46
+  y += ground_rules.size * rule_height + 32
   parts += [
     svg.heading(left, y, "Your answer"),
     svg.text(
       left,
-      y + 24,
+      y + 21,
       "Where the rock doesn't show which of two events came first, either order is right.",
     ),
-    svg.moved(svg.point(left, y + 40), answer_boxes(count, made.head_start(given))),
+    svg.moved(svg.point(left, y + 33), answer_boxes(count, made.head_start(given))),
   ]
   svg.page("Read the Canyon Wall: cliff {made.code}", svg.letter_height, parts)
 }

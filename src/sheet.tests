@@ -25,6 +25,15 @@ test "the fullest sheet gives the rule about a fault's path, and still fits its 
   expect page.contains("0 0 900 1164")
 }
 
+test "the rules end with the ones about dips, and about what lies beside a fault" {
+  rules =
+    draw(Puzzle(Code { level: :easy, seed: 1 })).lines().filter_map(line => line.cut_text("• ").1)
+  expect rules.last_items(2).join("\n") == """
+    A layer dips like the one that it rests on, unless an erosion surface lies between them.</text>
+    A layer that lies alongside a fault was cut by it. A fault shifts the path of any older fault that it crosses.</text>
+    """
+}
+
 // What a student has to be told, to get from a clue's contact to its order.
 fn assumptions(made: Puzzle, clue: Clue) -> List<Text> {
   cutting = "is younger than any rock or line that it cuts"
