@@ -89,6 +89,38 @@ test "a path can't be moved by a fault that erosion cut off beneath it, but can 
   expect not key_to("hard-2818").contains("unbroken")
 }
 
+test "the key to medium-494870 dates a fault by a contact that's in line on both sides of a dike" {
+  expect key_to("medium-494870") == """
+    Key to cliff medium-494870
+
+    One right answer, oldest first
+      G K H D J E B L I C F A
+      Any order that keeps all of the numbered conclusions is right.
+
+    Either order is right
+      Sandstone D may come before or after: fault J.
+      Fault J may come before or after: tilting E, erosion surface B.
+      Dike A may come before or after: fault F.
+
+    What the contacts show
+       1. G before K. Dolostone K rests on chert G (14 m across, 8 m up).
+       2. K before H. Shale H rests on dolostone K (49 m across, 17 m up).
+       3. H before D. Sandstone D rests on shale H (70 m across, 26 m up).
+       4. H before J. Fault J cuts shale H (25 m across, 19 m up).
+       5. D before E. The base of sandstone D is no longer level (70 m across, 26 m up).
+       6. E before B. Erosion surface B cuts tilted shale H, and chalk L above it lacks that dip (36 m
+          across, 25 m up).
+       7. J before L. The top of chalk L stays in line across the path of fault J (28 m across, 30 m
+          up).
+       8. B before L. Chalk L rests on erosion surface B (36 m across, 25 m up).
+       9. L before I. Dune sandstone I rests on chalk L (50 m across, 30 m up).
+      10. I before C. Mudstone C rests on dune sandstone I (58 m across, 40 m up).
+      11. C before A. Dike A cuts mudstone C (22 m across, 41 m up).
+      12. C before F. Fault F cuts mudstone C (71 m across, 41 m up).
+
+    """
+}
+
 test "a path isn't followed from a piece of a fault that has no letter" {
   expect key_to("hard-29174").contains("""
     Fault D may come before or after: rock salt R, siltstone K, dune sandstone N, tilting I, erosion

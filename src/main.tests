@@ -99,6 +99,31 @@ test "a fault can't come after a layer that crosses its path unbroken" with scen
   })
 }
 
+test "a fault can't come after a layer that stays in line across its path" with scenarios {
+  with_tool(() => {
+    expect refusal("medium-494870", "GKHDEBLICFJA").contains("7. J before L.")
+    expect refusal("hard-1562", "ELPMFAINKBJDHOGC") == """
+      Not accepted. It goes against:
+        15. G before H. The top of conglomerate H stays in line across the path of fault G (58 m across,
+            40 m up).
+
+      """
+    expect refusal("hard-563955", "ABJOPEMCFKHLDING") == """
+      Not accepted. It goes against:
+         6. N before E. The top of mudstone E stays in line across the path of fault N (28 m across, 24 m
+            up).
+
+      """
+  })
+}
+
+test "a fault may come after an erosion surface that crosses its path unbroken" with scenarios {
+  with_tool(() => {
+    expect run_command("mark hard-306926 NHECPJDGMOFIABKL")
+      == CommandResult { stdout: "Accepted.\n" }
+  })
+}
+
 test "new saves a sheet and its key" with scenarios {
   with_tool(() => {
     expect run_command("new exam --level easy --seed 1")
