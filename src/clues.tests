@@ -1,12 +1,13 @@
 import random
+import vectors { Vec2 }
 import ./face { Segment }
 import ./geometry { Span }
 import ./history { Event }
 import ./invent { Level }
 import ./model { canyon_below, dike_from, fault_from, level_seam, planed_to, tilt_by }
 
-fn all_clues(cliff: Face) -> List<Clue> {
-  placed = labels.place(cliff)
+fn all_clues(cliff: Face, more_labels: [Label] = []) -> List<Clue> {
+  placed = labels.place(cliff) + more_labels
   found = read_face(cliff, placed)
   found + read_paths(cliff, placed, found.filter(clue => clue.is_plain()).map(clue => clue.fact))
 }
@@ -129,6 +130,31 @@ test "a fault that an unbroken contact dates can't account for a step above that
     canyon_below(400),
   ]
   expect reading(events) == "0<1 0<2 1<3 2<3 3<4 4<5 5<6 5<7"
+}
+
+type Obstacle = dike | letter | canyon | filled_canyon
+type Shift = Int where -20 <= it <= 20
+
+// The fault's path meets the top of layer 3 at 450 across, whatever the tilt.
+test "a contact that stays in line dates a fault, whatever is in the way" (
+  obstacle: Obstacle,
+  shift: Shift,
+  dip: Shift,
+) {
+  var events = buried_fault(400), more_labels = List<Label>(), rng = random.new(1)
+  match obstacle {
+    :dike => events.push(dike_from(367 + shift, 300))
+    :letter => more_labels.push(Label { letter: 0, at: Vec2 { x: F64(450 + shift), y: 311.0 } })
+    :canyon => events.push(canyon_below(380 + shift))
+    :filled_canyon => events += [canyon_below(340 + shift), :deposit(420)]
+  }
+
+  exposure = face.expose(events + [tilt_by(dip)], edit rng)
+  facts =
+    all_clues(exposure.face, more_labels).filter(clue => clue.is_plain()).map(clue => clue.fact)
+  [fault, layer] =
+    [1, 3].filter_map(time => exposure.true_times.find(time)) else panic("both are in view")
+  expect order.follows(facts, fault, layer)
 }
 
 test "no clue, however faint, goes against what happened" (level: Level, seed: u32) {

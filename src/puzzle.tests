@@ -81,9 +81,8 @@ test "a head start stops at a box that more than one event could fill" {
 
 data Sighting { seam: Seam, at: Point }
 
-// Walks along each contact between two layers, and returns each pair of clear places between which
-// it's seen either to jump out of line or to carry straight on. Each has a little more room than a
-// ring needs, so that what's between two neighbors has enough too.
+// Walks along each contact between two layers, and pairs each clear place with the next, whatever
+// is between them. Each has a little more room than a ring needs.
 fn strides(puzzle: Puzzle) -> List<(Sighting, Sighting)> {
   var latest = Map<(Letter, Letter), Sighting>(), pairs = List<(Sighting, Sighting)>()
   for seam in puzzle.face.seams.filter(each => puzzle.face.is_bedding(each)) {
@@ -91,9 +90,7 @@ fn strides(puzzle: Puzzle) -> List<(Sighting, Sighting)> {
       room = min(puzzle.face.room(at, other => other != seam), labels.clearance(puzzle.labels, at))
       if room < 8.0 { continue }
       if latest.get((seam.below, seam.above)) is some(last) {
-        if last.seam.segment.line != seam.segment.line or (at - last.at).length() < 2.0 {
-          pairs.push((last, Sighting { seam, at }))
-        }
+        pairs.push((last, Sighting { seam, at }))
       }
 
       latest[(seam.below, seam.above)] = Sighting { seam, at }
@@ -147,6 +144,11 @@ test "no fault is left open that the layers date" (level: Level, seed: u64) {
 test "nor is one on any of the first cliffs" {
   set_time_limit(120s)
   expect_faults_dated(Code { level: each(Level.all), seed: u64(each(0..40)) })
+}
+
+test "nor where a dike or a letter is in the way" {
+  code = each("medium-494870", "hard-1562", "hard-563955")
+  expect_faults_dated(Code.read(code) else panic("not a code"))
 }
 
 test "the model finds each rock that's asked about, and each cited contact" (

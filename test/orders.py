@@ -69,12 +69,16 @@ def is_plain(cliff, at, edge):
     return cliff.room(at, edge) > RING_RADIUS + BLUR
 
 
-def could_have_stepped(cliff, left, right, known):
-    """The faults that could account for a step between two pieces of a contact."""
+def plain_places(cliff, edge):
+    return (at for at in edge.places(round(2 * edge.length)) if is_plain(cliff, at, edge))
+
+
+def could_have_stepped(cliff, layer, places, known):
+    """The faults that could have made a step between two places on a layer's base."""
     suspects = set()
     for fault, line in faults(cliff):
-        sides = [right_of(line, left.end), right_of(line, right.start)]
-        if min(sides) < BLUR and max(sides) > -BLUR and (fault, left.above) not in known:
+        sides = [right_of(line, at) for at in places]
+        if min(sides) < BLUR and max(sides) > -BLUR and (fault, layer) not in known:
             suspects.add(fault)
     return suspects
 
@@ -90,11 +94,8 @@ def steps(cliff, known):
                 and abs(left.rise_to(right.start)) > 1
                 and right_of(line, left.end) < BLUR
                 and right_of(line, right.start) > -BLUR
-                and could_have_stepped(cliff, left, right, known) == {fault}
-                and all(
-                    any(is_plain(cliff, at, edge) for at in edge.places(round(2 * edge.length)))
-                    for edge in (left, right)
-                )
+                and could_have_stepped(cliff, left.above, [left.end, right.start], known) == {fault}
+                and all(any(plain_places(cliff, edge)) for edge in (left, right))
             ):
                 yield left.above, fault
 
@@ -126,6 +127,23 @@ def could_have_moved(cliff, line, up_to, known):
     }
 
 
+def are_in_line(a, b):
+    short, long = sorted([a, b], key=lambda edge: edge.length)
+    return a.rocks == b.rocks and abs(long.rise_to(short.start)) < 1
+
+
+def stays_in_line(cliff, fault, edge, crossing, known):
+    """Whether a contact is plain and in line on both sides, with no other fault in between."""
+    pieces = [each for each in cliff.bedding(edge.below) if are_in_line(edge, each)]
+    places = [at for piece in pieces for at in plain_places(cliff, piece)]
+    places.sort(key=lambda at: abs(at - crossing))
+    left = [at for at in places if at.real < crossing.real]
+    right = [at for at in places if at.real > crossing.real]
+    if not left or not right:
+        return False
+    return could_have_stepped(cliff, edge.above, [left[0], right[0]], known) <= {fault}
+
+
 def crossings(cliff, known):
     for fault, line in faults(cliff):
         for edge in filter(cliff.is_bedding, cliff.edges):
@@ -133,9 +151,11 @@ def crossings(cliff, known):
                 line.letter
                 and (fault, edge.below) not in known
                 and (at := path_meets(line, edge))
-                and edge.distance(at) < BLUR
-                and is_plain(cliff, at, edge)
                 and not could_have_moved(cliff, line, at, known)
+                and (
+                    (edge.distance(at) < BLUR and is_plain(cliff, at, edge))
+                    or (edge.length > RING_RADIUS and stays_in_line(cliff, fault, edge, at, known))
+                )
             ):
                 yield fault, edge.below
 

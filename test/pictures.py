@@ -21,6 +21,7 @@ from cliff import are_parallel, degrees_between, marks, right_of
 # Paths date a fault on these,
 RARE = ["medium-132", "medium-302", "medium-579", "hard-261", "hard-412", "hard-741", "hard-846"]
 RARE += ["easy-112", "medium-128", "hard-305", "hard-1297"]
+RARE += ["medium-494870", "hard-1562", "hard-563955"]
 
 # and nearly do on these.
 RARE += ["easy-120", "medium-54", "medium-77", "hard-203", "hard-598", "hard-2818"]
@@ -128,7 +129,8 @@ def is_stepped(cliff, older, younger, *rings):
     assert cliff.is_bedding(left) and cliff.is_bedding(right)
     assert left.rocks == right.rocks and left.above == older
     assert are_parallel(left, right) and abs(left.rise_to(rings[1])) > 2 * RING_RADIUS
-    assert orders.could_have_stepped(cliff, left, right, orders.shown(cliff)) == {younger}
+    gap = [left.end, right.start]
+    assert orders.could_have_stepped(cliff, older, gap, orders.shown(cliff)) == {younger}
     assert any(
         right_of(fault, rings[0]) < 0 < right_of(fault, rings[1])
         for fault in cliff.lines_of(younger)
