@@ -14,11 +14,11 @@
 3. A layer that has eroded away completely is never asked about.
 4. Each conclusion in the key cites a contact that I can find on the picture.
 5. What really happened is always accepted, and an answer that contradicts a contact never is.
-   That includes a plain step, or a plain unbroken contact, across a fault's path. But where a
-   second fault is in the way, or the piece of the fault has no letter, the order stays open. A
-   student isn't marked wrong for missing a longer argument.
+   That includes a contact that's plainly stepped, unbroken or in line across a fault's path. But
+   where a second fault is in the way, or the piece of the fault has no letter, the order stays
+   open. A student isn't marked wrong for missing a longer argument.
 6. The code on a sheet always brings back that same cliff, with the same letters and rocks, and its
-   key. Every answer gets the mark that it got before.
+   key. Every answer keeps its mark and its score, unless the owner changes the rule behind them.
 7. The key's one right answer is the order in which the lettered events really happened.
 8. What really happened has no say in the conclusions, the either-order list, the letters given on
    a sheet, the marking or the scores. Only the visible rock does.
@@ -45,6 +45,10 @@
   unless it's known to be older than the upper layer. Which way it slipped isn't considered.
 - Another fault could have moved a path if its line meets the path between the fault's end and the
   contact, unless it's known to be the older fault, or erosion cuts it off before they meet.
+- A contact that's in line doesn't date a fault if another fault's line passes between the nearest
+  plain places, unless that fault is known to be older than the upper layer. The same goes for one
+  that doesn't show beyond where the first could have moved it, since it might pass between them.
+- The key only says "stays in line" for an order that no other kind of contact gives.
 - A step's rings are at the nearest places with ample room, which in a thin layer may be far from
   the path, and at different heights if they can be. On a tilted contact, the heights differ by the
   dip as well as by the step.

@@ -100,18 +100,20 @@ graded until they're mended.
 
 ## Faults that stop short of a layer
 A fault's path is its line, carried straight on upward from where it ends. A contact where one layer
-rests on another, with no erosion surface between, dates the fault in two ways:
+rests on another, with no erosion surface between, dates the fault in three ways:
 - If it shows on both sides of the path and is out of line, both layers are older than the fault.
   The key rings a place on each side (see easy-112).
 - If it runs unbroken across the path, both layers are younger. The key rings the crossing (see
   medium-132).
+- If it shows on both sides and is in line, both layers are younger too, whatever hides or crowds the
+  crossing. The key rings a place on each side, and says where the contact's line meets the path
+  (see medium-494870).
 
 Each ringed place needs 0.7 m of clear picture around it, as any plain contact does, but the pieces
 of layer there needn't carry letters. Where the evidence falls short, **the order stays open**, and
 both ways are accepted. That's so if there's less room, if the contact shows on just one side, if
-it's in line but a dike or the canyon interrupts it at the path, if another fault could have made
-the step or moved the path, or if the path is that of a piece of the fault with no letter. Dikes have
-no paths.
+another fault could have moved the path or made a step between the two places, or if the path is that
+of a piece of the fault with no letter. Dikes have no paths.
 
 **A student isn't marked wrong for missing a longer argument,** so `mark` accepts a few answers that a
 closer look would rule out. On medium-55215, two faults pass through the step in chert F. At least one
@@ -176,12 +178,13 @@ checked on every run.
 ## What's only tested
 - Where the polygons go, against a model that follows single points back through the history.
 - Finding and measuring the contacts.
-- Finding steps and unbroken contacts on faults' paths, and ruling out other faults. A test walks
-  along each contact by itself, to see that the key misses none where no second fault interferes.
+- Finding contacts that are stepped, unbroken or in line on faults' paths, and ruling out other
+  faults. A test walks along each contact by itself, to see that the key misses none where no second
+  fault interferes.
 - The drawing, the legend and the key's words. test/pictures.py reads about 260 saved sheets back
   from their SVG, and checks each key against its picture in two ways:
   - Each ring shows what its sentence says: which event covers or cuts which, the dips behind a tilt,
-    or a contact that's out of line or unbroken, with no other fault to account for it.
+    or a contact that's stepped, unbroken or in line, with no other fault to account for it.
   - It works the sheet without the key, and has to find no order for any either-order pair. It
     follows the same rules as the program, so it wouldn't find one that takes a longer argument.
 - That the printed key and the saved one both show the true order as their one right answer.

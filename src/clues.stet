@@ -14,11 +14,12 @@ pub type Evidence =
   | bevels(below: Letter, above: Letter)  // The dip changes across an erosion surface.
   | stepped(right: Spot)  // A layer's base is out of line across a fault's path.
   | unbroken  // A layer's top runs straight across a fault's path.
+  | in_line(right: Spot, crossing: Point)  // A layer's top lines up on the two sides of a path.
 
 // A place on the picture. `room` is how far one can see around it, before something else intrudes.
 pub data Spot { at: Point, room: F64 }
 
-// A step is seen in two places, and its `spot` is the one on the left.
+// If a clue is seen on both sides of a path, its `spot` is the one on the left.
 pub data Clue { fact: Fact, evidence: Evidence, spot: Spot }
 
 // A circle of this radius is about 3 mm across on a printed sheet.
@@ -28,7 +29,10 @@ const least_length = 2.0 * least_room
 fn Spot.is_plain(self) -> Bool { @room >= least_room }
 
 pub fn Clue.spots(self) -> List<Spot> {
-  if @evidence is :stepped(right) { [@spot, right] } else { [@spot] }
+  match @evidence {
+    :stepped(right) | :in_line(right, _) => [@spot, right]
+    else => [@spot]
+  }
 }
 
 pub fn Clue.is_plain(self) -> Bool { @spots().all(spot => spot.is_plain()) }
@@ -55,7 +59,11 @@ pub fn read_paths(face: Face, placed: [Label], known: [Fact]) -> List<Clue> {
   // Dating one fault can rule it out as a cause of what's seen at another, so look again each time.
   loop {
     facts = known + found.map(clue => clue.fact)
-    next = (view.steps(facts) + view.crossings(facts)).first() else return found
+    crossings = view.crossings(facts)
+    next = view.steps(facts).first()
+      else crossings.filter_map(crossing => view.unbroken(crossing)).first()
+      else crossings.filter_map(crossing => view.in_line(crossing, facts)).first()
+      else return found
     found.push(next)
   }
 }
@@ -181,17 +189,17 @@ fn comes_between(fault: Trace, a: Point, b: Point) -> Bool {
   min(first, second) < touching and max(first, second) > -touching
 }
 
+// A fault that's older than a layer can't have shifted it.
+fn View.could_have_shifted(self, layer: Letter, known: [Fact]) -> List<Trace> {
+  @faults().filter(fault => not order.follows(known, fault.maker, layer))
+}
+
 // The steps across the narrowest gaps come first, since they're the easiest to see.
 fn View.steps(self, known: [Fact]) -> List<Clue> {
   var clues = List<Clue>()
   for (left, right) in @out_of_line() {
     (layer, from, to) = (left.above, left.segment.end(), right.segment.start())
-
-    // A fault that's older than the layer can't have shifted it.
-    suspects = @faults().filter(fault => {
-      comes_between(fault, from, to) and not order.follows(known, fault.maker, layer)
-    })
-
+    suspects = @could_have_shifted(layer, known).filter(fault => comes_between(fault, from, to))
     fault = suspects.first_where(each => {
       @is_named(each) and right_of(each, from) < touching and right_of(each, to) > -touching
     }) else continue
@@ -223,8 +231,8 @@ fn View.out_of_line(self) -> List<(Seam, Seam)> {
 // Picks a plain spot on each side of a step. A dip can bring the best two to the same height, which
 // would read as no step at all, so it prefers a pair that differ in whole meters.
 fn View.spots_across(self, left: Seam, right: Seam) -> (Spot, Spot)? {
-  lefts = @plain_spots(left, left.segment.end())
-  rights = @plain_spots(right, right.segment.start())
+  lefts = @plain_spots([left], left.segment.end())
+  rights = @plain_spots([right], right.segment.start())
   for a in lefts {
     for b in rights {
       if (a.at.y / 10.0).round() != (b.at.y / 10.0).round() { return (a, b) }
@@ -236,27 +244,64 @@ fn View.spots_across(self, left: Seam, right: Seam) -> (Spot, Spot)? {
 
 // The best come first: those with ample room, and of them the closest to `end`. A piece with no
 // letter may have just a short clear stretch, so this looks every centimeter.
-fn View.plain_spots(self, seam: Seam, end: Point) -> List<Spot> {
-  seam.segment.places(0.1)
-    .map(at => @spot_at(seam, at))
+fn View.plain_spots(self, pieces: [Seam], end: Point) -> List<Spot> {
+  pieces
+    .flat_map(seam => seam.segment.places(0.1).map(at => @spot_at(seam, at)))
     .filter(spot => spot.is_plain())
     .sorted_by(spot => (-min(spot.room, 2.0 * least_room), (spot.at - end).length()))
 }
 
-fn View.crossings(self, known: [Fact]) -> List<Clue> {
-  var clues = List<Clue>()
+// Where a fault's path meets the line of a piece of bedding, which needn't reach that far.
+type Crossing { fault: Trace, seam: Seam, at: Point }
+
+// Returns those that could add an order, on paths that no other fault could have moved.
+fn View.crossings(self, known: [Fact]) -> List<Crossing> {
+  var crossings = List<Crossing>()
   for fault in @faults().filter(each => @is_named(each)) {
     for seam in @face.seams.filter(each => @face.is_bedding(each)) {
       if order.follows(known, fault.maker, seam.below) { continue }
       at = meets_path(fault, seam.segment.line) else continue
-      if seam.segment.distance(at) > touching { continue }
       if @faults().any(other => @could_have_moved(other, fault, at, known)) { continue }
-      spot = @spot_at(seam, at)
-      if spot.is_plain() { clues.push(Clue(fault.maker, seam.below, :unbroken, spot)) }
+      crossings.push(Crossing { fault, seam, at })
     }
   }
 
-  clues
+  crossings
+}
+
+fn View.unbroken(self, crossing: Crossing) -> Clue? {
+  Crossing { fault, seam, at } = crossing
+  if seam.segment.distance(at) > touching { return none }
+  spot = @spot_at(seam, at)
+  if spot.is_plain() { Clue(fault.maker, seam.below, :unbroken, spot) } else { none }
+}
+
+fn View.in_line(self, crossing: Crossing, known: [Fact]) -> Clue? {
+  Crossing { fault, seam, at } = crossing
+  pieces = @face.seams.filter(each => {
+    each.segment.line == seam.segment.line and Seam { ..each, segment: seam.segment } == seam
+  })
+
+  // Most contacts are only on one side, and looking for spots is slow.
+  if pieces.all(each => each.segment.end().x < at.x + touching) { return none }
+  if pieces.all(each => each.segment.start().x > at.x - touching) { return none }
+
+  // A second fault's step could have undone this one's.
+  others = @could_have_shifted(seam.above, known).filter(other => other.maker != fault.maker)
+  if others.any(other => @is_lost_beyond(other.maker, crossing, known)) { return none }
+  spots = @plain_spots(pieces, at)
+    .filter(spot => not others.any(other => comes_between(other, spot.at, at)))
+
+  left = try spots.first_where(spot => spot.at.x < at.x)
+  right = try spots.first_where(spot => spot.at.x > at.x)
+  Clue(fault.maker, seam.below, :in_line(right, at), left)
+}
+
+// Whether the crossing's fault could have moved each path of `other`, to where it can't be seen.
+fn View.is_lost_beyond(self, other: Letter, crossing: Crossing, known: [Fact]) -> Bool {
+  @faults()
+    .filter(piece => piece.maker == other)
+    .all(piece => @could_have_moved(crossing.fault, piece, crossing.at, known))
 }
 
 // Where a line meets a fault's path, at the fault's upper end or beyond it.

@@ -2,7 +2,7 @@ import random
 import vectors { Vec2 }
 import ./face { Segment }
 import ./geometry { Span }
-import ./history { Event }
+import ./history { Event, Reach, world_left, world_right }
 import ./invent { Level }
 import ./model { canyon_below, dike_from, fault_from, level_seam, planed_to, tilt_by }
 
@@ -143,7 +143,7 @@ test "a contact that stays in line dates a fault, whatever is in the way" (
 ) {
   var events = buried_fault(400), more_labels = List<Label>(), rng = random.new(1)
   match obstacle {
-    :dike => events.push(dike_from(367 + shift, 300))
+    :dike => events.push(dike_from(583 + shift, -200))
     :letter => more_labels.push(Label { letter: 0, at: Vec2 { x: F64(450 + shift), y: 311.0 } })
     :canyon => events.push(canyon_below(380 + shift))
     :filled_canyon => events += [canyon_below(340 + shift), :deposit(420)]
@@ -155,6 +155,31 @@ test "a contact that stays in line dates a fault, whatever is in the way" (
   [fault, layer] =
     [1, 3].filter_map(time => exposure.true_times.find(time)) else panic("both are in view")
   expect order.follows(facts, fault, layer)
+}
+
+// The faults lean together and drop both rims of the canyon by as much, so the rims stay in line.
+test "but not if a second fault could have undone the step" {
+  faults: List<Event> = [fault_from(280, 200, -15), fault_from(620, -200, 15)]
+  expect reading([:deposit(100), :deposit(330), :deposit(500)] + faults + [canyon_below(400)])
+    == "0<1 1<2 1<3 1<4"
+}
+
+// The first fault's line passes left of the canyon, but the second has carried its top half into
+// it.
+test "nor if that fault could have been moved in between, out of sight" {
+  faults: List<Event> = [fault_from(685, -100, -30), fault_from(385, 300, 10)]
+  expect reading([:deposit(100), :deposit(305), :deposit(500)] + faults + [canyon_below(360)])
+    == "0<1 1<2 1<3 1<4"
+}
+
+test "nor if one side has no room for a ring" {
+  rim = each(306, 307)
+  ground: List<Reach> = [
+    Reach { span: Span(world_left, 450), line: Line.level(400) },
+    Reach { span: Span(450, world_right), line: Line.level(rim) },
+  ]
+  expect reading(buried_fault(400) + [:erosion(ground), canyon_below(400)]).contains("1<3")
+    == (rim == 307)
 }
 
 test "no clue, however faint, goes against what happened" (level: Level, seed: u32) {

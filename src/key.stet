@@ -1,6 +1,7 @@
 // The words of the teacher's key.
 import unicode/wrapping
 import ./clues { Clue }
+import ./geometry { Point }
 import ./marking { Verdict }
 import ./order { Letter }
 import ./puzzle { Invention, Puzzle }
@@ -69,6 +70,7 @@ fn contact(made: Puzzle, clue: Clue) -> Text {
       "{younger} cuts tilted {noun(made, below)}, and {noun(made, above)} above it lacks that dip"
     :stepped(_) => "the base of {older} is stepped across {younger}"
     :unbroken => "the top of {younger} runs unbroken across the path of {older}"
+    :in_line(_, _) => "the top of {younger} stays in line across the path of {older}"
   }
 }
 
@@ -86,12 +88,14 @@ fn noun(made: Puzzle, letter: Letter) -> Text {
 
 fn position(clue: Clue) -> Text {
   at = clue.spot.at
-  if clue.evidence is :stepped(right) {
-    "{meters(at.y)} up on the left, {meters(right.at.y)} up on the right"
-  } else {
-    "{meters(at.x)} across, {meters(at.y)} up"
+  match clue.evidence {
+    :stepped(right) => "{meters(at.y)} up on the left, {meters(right.at.y)} up on the right"
+    :in_line(_, crossing) => across_and_up(crossing)
+    else => across_and_up(at)
   }
 }
+
+fn across_and_up(at: Point) -> Text { "{meters(at.x)} across, {meters(at.y)} up" }
 
 fn meters(decimeters: F64) -> Text { "{(decimeters / 10.0).to_fixed(0)} m" }
 

@@ -85,8 +85,8 @@ test "a step with two faults in it is left open" {
 }
 
 test "a path can't be moved by a fault that erosion cut off beneath it, but can by one that it meets" {
-  expect key_to("hard-1297").contains("B before A. The top of shale A runs unbroken")
-  expect not key_to("hard-2818").contains("unbroken")
+  expect key_to("hard-1297").contains("B before D. The top of limestone D stays in line")
+  expect not key_to("hard-2818").contains("across the path")
 }
 
 test "the key to medium-494870 dates a fault by a contact that's in line on both sides of a dike" {

@@ -2,15 +2,15 @@ import ./invent { Level }
 import ./labels
 import ./puzzle { Code }
 
-test "each conclusion has a ring, or two for a step, and no number hides a letter" (
+test "each conclusion has a ring, or one on each side of a path, and no number hides a letter" (
   level: Level,
   seed: u64,
 ) {
   set_time_limit(120s)
   invention = Invention(Code { level, seed })
   made = invention.puzzle
-  steps = made.conclusions.count(clue => clue.evidence is :stepped(_))
-  expect draw(invention).count("<circle r='7'/>") == made.conclusions.size + steps
+  pairs = made.conclusions.count(clue => clue.evidence is :stepped(_) | :in_line(_, _))
+  expect draw(invention).count("<circle r='7'/>") == made.conclusions.size + pairs
   expect tag_places(made).all(place => labels.clearance(made.labels, place) >= 9.0)
 }
 

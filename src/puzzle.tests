@@ -165,10 +165,11 @@ test "the model finds each rock that's asked about, and each cited contact" (
   }
 
   for clue in puzzle.conclusions {
-    if clue.evidence is :stepped(right) {
-      sides = [clue.spot, right].map(spot => rocks_around(events, spot.at))
+    if clue.evidence is :stepped(_) | :in_line(_, _) {
+      layer = if clue.evidence is :stepped(_) { clue.fact.older } else { clue.fact.younger }
+      sides = clue.spots().map(spot => rocks_around(events, spot.at))
       expect sides[0] == sides[1] and sides[0].size == 2
-      expect sides[0].has(true_times[clue.fact.older]) and not sides[0].has(none)
+      expect sides[0].has(true_times[layer]) and not sides[0].has(none)
       continue
     }
 

@@ -55,7 +55,7 @@ fn assumptions(made: Puzzle, clue: Clue) -> List<Text> {
       "A layer dips like the one that it rests on",
     ]
     :stepped(_) => ["younger than layers that are stepped across its path", shifting]
-    :unbroken => ["older than layers that cross it unbroken", shifting]
+    :unbroken | :in_line(_, _) => ["older than layers that cross it unbroken", shifting]
   }
 }
 

@@ -69,8 +69,8 @@ def is_plain(cliff, at, edge):
     return cliff.room(at, edge) > RING_RADIUS + BLUR
 
 
-def plain_places(cliff, edge):
-    return (at for at in edge.places(round(2 * edge.length)) if is_plain(cliff, at, edge))
+def close_places(edge):
+    return edge.places(round(2 * edge.length))
 
 
 def could_have_stepped(cliff, layer, places, known):
@@ -95,7 +95,10 @@ def steps(cliff, known):
                 and right_of(line, left.end) < BLUR
                 and right_of(line, right.start) > -BLUR
                 and could_have_stepped(cliff, left.above, [left.end, right.start], known) == {fault}
-                and all(any(plain_places(cliff, edge)) for edge in (left, right))
+                and all(
+                    any(is_plain(cliff, at, edge) for at in close_places(edge))
+                    for edge in (left, right)
+                )
             ):
                 yield left.above, fault
 
@@ -132,16 +135,23 @@ def are_in_line(a, b):
     return a.rocks == b.rocks and abs(long.rise_to(short.start)) < 1
 
 
-def stays_in_line(cliff, fault, edge, crossing, known):
+def stays_in_line(cliff, line, edge, crossing, known):
     """Whether a contact is plain and in line on both sides, with no other fault in between."""
+    for other in {fault for fault, _ in faults(cliff) if (fault, edge.above) not in known}:
+        paths = [piece for fault, piece in faults(cliff) if fault == other]
+        if all(line.letter in could_have_moved(cliff, path, crossing, known) for path in paths):
+            return False
+
     pieces = [each for each in cliff.bedding(edge.below) if are_in_line(edge, each)]
-    places = [at for piece in pieces for at in plain_places(cliff, piece)]
-    places.sort(key=lambda at: abs(at - crossing))
-    left = [at for at in places if at.real < crossing.real]
-    right = [at for at in places if at.real > crossing.real]
-    if not left or not right:
-        return False
-    return could_have_stepped(cliff, edge.above, [left[0], right[0]], known) <= {fault}
+    places = [(at, piece) for piece in pieces for at in close_places(piece)]
+    places.sort(key=lambda place: abs(place[0] - crossing))
+
+    def nearest(side):
+        beside = (place for place in places if (place[0] - crossing).real * side > 0)
+        return next((at for at, piece in beside if is_plain(cliff, at, piece)), None)
+
+    ends = [nearest(-1), nearest(1)]
+    return all(ends) and could_have_stepped(cliff, edge.above, ends, known) <= {line.letter}
 
 
 def crossings(cliff, known):
@@ -154,7 +164,7 @@ def crossings(cliff, known):
                 and not could_have_moved(cliff, line, at, known)
                 and (
                     (edge.distance(at) < BLUR and is_plain(cliff, at, edge))
-                    or (edge.length > RING_RADIUS and stays_in_line(cliff, fault, edge, at, known))
+                    or (edge.length > RING_RADIUS and stays_in_line(cliff, line, edge, at, known))
                 )
             ):
                 yield fault, edge.below

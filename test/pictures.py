@@ -21,7 +21,7 @@ from cliff import are_parallel, degrees_between, marks, right_of
 # Paths date a fault on these,
 RARE = ["medium-132", "medium-302", "medium-579", "hard-261", "hard-412", "hard-741", "hard-846"]
 RARE += ["easy-112", "medium-128", "hard-305", "hard-1297"]
-RARE += ["medium-494870", "hard-1562", "hard-563955"]
+RARE += ["medium-494870", "hard-1562", "hard-563955", "hard-517"]
 
 # and nearly do on these.
 RARE += ["easy-120", "medium-54", "medium-77", "hard-203", "hard-598", "hard-2818"]
@@ -150,6 +150,26 @@ def runs_unbroken(cliff, older, younger, ring):
     )
 
 
+def stays_in_line(cliff, older, younger, *rings):
+    """Returns the crossing, whose position the key gives in place of the rings'."""
+    left, right = (edge_in(cliff, ring) for ring in rings)
+    known = orders.shown(cliff)
+    assert cliff.is_bedding(left) and cliff.is_bedding(right) and left.below == younger
+    assert are_parallel(left, right) and orders.are_in_line(left, right)
+    assert orders.could_have_stepped(cliff, left.above, rings, known) <= {older}
+    assert cliff.kinds[older] == "fault"
+    crossing, *_ = [
+        at
+        for fault in cliff.lines_of(older)
+        if right_of(fault, rings[0]) < 0 < right_of(fault, rings[1])
+        and (at := orders.path_meets(fault, Segment(*rings)))
+        and not orders.could_have_moved(cliff, fault, at, known)
+    ]
+    # Otherwise the key would say that it runs unbroken.
+    assert left.distance(crossing) > BLUR or not orders.is_plain(cliff, crossing, left)
+    return [crossing]
+
+
 REASONS = {
     "{younger} rests on {older}": rests_on,
     "{younger} cuts {older}": cuts,
@@ -159,10 +179,11 @@ REASONS = {
     "{younger} cuts tilted {layer}, and {layer} above it lacks that dip": bevels,
     "the base of {older} is stepped across {younger}": is_stepped,
     "the top of {younger} runs unbroken across the path of {older}": runs_unbroken,
+    "the top of {younger} stays in line across the path of {older}": stays_in_line,
 }
 
 
-def check_reason(cliff, older, younger, reason, rings):
+def check_reason(cliff, older, younger, reason, position, rings):
     """The reason has to name the two events as the legend does, and be true of the picture."""
     nouns = {
         "older": cliff.noun(older),
@@ -174,7 +195,7 @@ def check_reason(cliff, older, younger, reason, rings):
         for words, check_picture in REASONS.items()
         if (found := re.fullmatch(words.format(**nouns), reason[0].lower() + reason[1:]))
     ]
-    check_picture(cliff, older, younger, *rings, *layers)
+    check_position(position, check_picture(cliff, older, younger, *rings, *layers) or rings)
 
 
 def check_level(cliff, events, cuts, surfaces, tilts):
@@ -255,8 +276,7 @@ def check(code):
         assert picture_in(f"{code}-key.svg") == picture_in(f"{code}.svg")
         assert len(conclusions) == len(rings) >= 6
         for number, (older, younger, part, position) in enumerate(conclusions, 1):
-            check_position(position, rings[number])
-            check_reason(cliff, older, younger, part, rings[number])
+            check_reason(cliff, older, younger, part, position, rings[number])
         part = "the sample answer and the either-order list"
         check_answers(cliff, words, conclusions)
     except Exception as error:
