@@ -87,6 +87,23 @@ test "a fault can't come before a layer that's stepped across its path" with sce
   })
 }
 
+test "a step in a dipping contact says which side has dropped" with scenarios {
+  with_tool(() => {
+    expect refusal("hard-412", "JOEMIALCNBDFPHKG") == """
+      Not accepted. It goes against:
+         5. M before E. The base of breccia M is stepped across fault E (12 m up on the left, 14 m up on
+            the right). Allowing for its dip, it's lower on the right.
+
+      """
+    expect refusal("medium-1006", "EIBAGJDFKLCH") == """
+      Not accepted. It goes against:
+         4. G before A. The base of sandstone G is stepped across fault A (25 m up on the left, 24 m up on
+            the right). Allowing for its dip, it's lower on the left.
+
+      """
+  })
+}
+
 test "a fault can't come after a layer that crosses its path unbroken" with scenarios {
   with_tool(() => {
     expect refusal("medium-132", "KJCGDBFEAHI") == """
