@@ -198,6 +198,15 @@ def check_reason(cliff, older, younger, reason, position, rings):
     check_position(position, check_picture(cliff, older, younger, *rings, *layers) or rings)
 
 
+def check_remark(cliff, reason, remark, rings):
+    """Only a step in a dipping contact has one, and it names the side that has dropped."""
+    expected = ""
+    if "is stepped" in reason and abs((left := edge_in(cliff, rings[0])).degrees) > 1:
+        side = "right" if left.rise_to(rings[1]) < 0 else "left"
+        expected = f" Allowing for its dip, it's lower on the {side}."
+    assert remark == expected
+
+
 def check_level(cliff, events, cuts, surfaces, tilts):
     assert len(cliff.kinds) in events and len(cliff.letters("fault", "dike")) == cuts
     assert len(cliff.letters("erosion surface")) == surfaces
@@ -228,7 +237,7 @@ def check_dips(cliff):
 
 def check_answers(cliff, words, conclusions):
     """The key settles all that the picture does, and lists each of the other pairs once."""
-    settled = orders.chained((older, younger) for older, younger, _, _ in conclusions)
+    settled = orders.chained((older, younger) for older, younger, *_ in conclusions)
     missed = {order for order in orders.shown(cliff) - settled if set(order) <= set(cliff.kinds)}
     assert not missed, missed
 
@@ -262,7 +271,7 @@ def check(code):
     subprocess.run(command, check=True, stdout=subprocess.DEVNULL)
     key = ElementTree.parse(f"{code}-key.svg")
     words = " ".join(text.text for text in key.findall(SVG + "text"))
-    conclusions = re.findall(r"(\w) before (\w)\. (.*?) \((.*?)\)", words)
+    conclusions = re.findall(r"(\w) before (\w)\. (.*?) \((.*?)\)\.(.*?)(?= \w before|$)", words)
     rings = {}
     for (place, _), (_, number) in zip(marks(key, "circle[@r='7']"), marks(key, "circle[@r='9']")):
         rings.setdefault(int(number), []).append(place)
@@ -275,8 +284,9 @@ def check(code):
         check_dips(cliff)
         assert picture_in(f"{code}-key.svg") == picture_in(f"{code}.svg")
         assert len(conclusions) == len(rings) >= 6
-        for number, (older, younger, part, position) in enumerate(conclusions, 1):
+        for number, (older, younger, part, position, remark) in enumerate(conclusions, 1):
             check_reason(cliff, older, younger, part, position, rings[number])
+            check_remark(cliff, part, remark, rings[number])
         part = "the sample answer and the either-order list"
         check_answers(cliff, words, conclusions)
     except Exception as error:
