@@ -50,8 +50,7 @@
   that doesn't show beyond where the first could have moved it, since it might pass between them.
 - The key only says "stays in line" for an order that no other kind of contact gives.
 - A step's rings are at the nearest places with ample room, which in a thin layer may be far from
-  the path, and at different heights if they can be. On a tilted contact, the heights differ by the
-  dip as well as by the step.
+  the path, and at different heights if they can be. An in-line contact's are at the nearest too.
 - A number on the key's picture never covers a letter, a ring or another number. In a crowd it may
   sit on the frame's line, or have a longer leader.
 - A dike or a fault only counts as cut by a fault if it shows on both sides of it. The same goes for

@@ -102,7 +102,8 @@ graded until they're mended.
 A fault's path is its line, carried straight on upward from where it ends. A contact where one layer
 rests on another, with no erosion surface between, dates the fault in three ways:
 - If it shows on both sides of the path and is out of line, both layers are older than the fault.
-  The key rings a place on each side (see easy-112).
+  The key rings a place on each side (see easy-112), and gives their heights. If the contact dips,
+  it also says which side is lower, allowing for that (see hard-412).
 - If it runs unbroken across the path, both layers are younger. The key rings the crossing (see
   medium-132).
 - If it shows on both sides and is in line, both layers are younger too, whatever hides or crowds the
@@ -187,6 +188,7 @@ checked on every run.
     or a contact that's stepped, unbroken or in line, with no other fault to account for it.
   - It works the sheet without the key, and has to find no order for any either-order pair. It
     follows the same rules as the program, so it wouldn't find one that takes a longer argument.
+- That the sheet prints each rule that the key rests on, and that its rules hold on every cliff.
 - That the printed key and the saved one both show the true order as their one right answer.
 - That the key's "Given on the sheet" line, printed or saved, shows just what the sheet's boxes do,
   and that nothing else on the sheet changes. test/boxes.py reads 78 such sheets back from their SVG.

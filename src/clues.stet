@@ -12,12 +12,15 @@ pub type Evidence =
   | stops_at  // An older line ends at a younger one, which carries on.
   | tipped(like: Letter)  // A layer dips just like the one that the tilt is known by.
   | bevels(below: Letter, above: Letter)  // The dip changes across an erosion surface.
-  | stepped(right: Spot)  // A layer's base is out of line across a fault's path.
+  | stepped(Step)  // A layer's base is out of line across a fault's path.
   | unbroken  // A layer's top runs straight across a fault's path.
   | in_line(right: Spot, crossing: Point)  // A layer's top lines up on the two sides of a path.
 
 // A place on the picture. `room` is how far one can see around it, before something else intrudes.
 pub data Spot { at: Point, room: F64 }
+
+// Which side is lower allows for the contact's dip, as the heights of the two spots don't.
+pub data Step { right: Spot, dips: Bool, is_lower_on_right: Bool }
 
 // If a clue is seen on both sides of a path, its `spot` is the one on the left.
 pub data Clue { fact: Fact, evidence: Evidence, spot: Spot }
@@ -30,7 +33,8 @@ fn Spot.is_plain(self) -> Bool { @room >= least_room }
 
 pub fn Clue.spots(self) -> List<Spot> {
   match @evidence {
-    :stepped(right) | :in_line(right, _) => [@spot, right]
+    :stepped(step) => [@spot, step.right]
+    :in_line(right, _) => [@spot, right]
     else => [@spot]
   }
 }
@@ -207,7 +211,15 @@ fn View.steps(self, known: [Fact]) -> List<Clue> {
     if suspects.any(other => other.maker != fault.maker) { continue }
     if order.follows(known, layer, fault.maker) { continue }
     (on_left, on_right) = @spots_across(left, right) else continue
-    clues.push(Clue(layer, fault.maker, :stepped(on_right), on_left))
+
+    // The pieces of one contact are parallel.
+    step = Step {
+      right: on_right,
+      dips: left.segment.line.slope != 0,
+      is_lower_on_right: right.segment.line.intercept < left.segment.line.intercept,
+    }
+
+    clues.push(Clue(layer, fault.maker, :stepped(step), on_left))
   }
 
   clues

@@ -54,7 +54,12 @@ fn open_pairs(made: Puzzle) -> List<Paragraph> {
 pub fn conclusion(made: Puzzle, at: Size) -> Paragraph {
   clue = made.conclusions[at]
   (older, younger) = (order.name(clue.fact.older), order.name(clue.fact.younger))
-  reason = sentence("{contact(made, clue)} ({position(clue)})")
+  var reason = sentence("{contact(made, clue)} ({position(clue)})")
+  if clue.evidence is :stepped(step) and step.dips {
+    side = if step.is_lower_on_right { "right" } else { "left" }
+    reason += " Allowing for its dip, it's lower on the {side}."
+  }
+
   Paragraph { number: at + 1, words: "{older} before {younger}. {reason}" }
 }
 
@@ -89,7 +94,7 @@ fn noun(made: Puzzle, letter: Letter) -> Text {
 fn position(clue: Clue) -> Text {
   at = clue.spot.at
   match clue.evidence {
-    :stepped(right) => "{meters(at.y)} up on the left, {meters(right.at.y)} up on the right"
+    :stepped(step) => "{meters(at.y)} up on the left, {meters(step.right.at.y)} up on the right"
     :in_line(_, crossing) => across_and_up(crossing)
     else => across_and_up(at)
   }

@@ -50,7 +50,7 @@ medium 602098 sheets 3076171236 keys 362143258 answers 546338904
 medium 802098 sheets 1770195844 keys 2927448299 answers 2167667189
 hard 2098 sheets 1623869608 keys 2162235196 answers 87115480
 hard 202098 sheets 1888987954 keys 4065707253 answers 4259431386
-hard 402098 sheets 1794404564 keys 785030840 answers 4122154610
+hard 402098 sheets 1794404564 keys 1110217346 answers 4122154610
 hard 602098 sheets 808793735 keys 2509038508 answers 3544924693
 hard 802098 sheets 3028145251 keys 2440750751 answers 335334940
 END
