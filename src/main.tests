@@ -465,6 +465,37 @@ test "grade scores each row by its own cliff" with scenarios {
   })
 }
 
+test "grade gives no score to a student who's marked absent" with scenarios {
+  with_tool(() => {
+    class = """
+      name,code,answer
+      Seat 1,easy-1,DCGAHFBIE
+      Seat 2,easy-1,absent
+      Seat 3,, ABSENT 
+      Seat 4,easy-1,
+      Seat 5,hard-3,Absent
+      Seat 6,medium-494870,GKHDEBLICFJA
+      Seat 7,medium-494870,GKHDEBJLICFA
+      Seat 8,easy-17,IEBCDGFAH
+      Seat 9,medium-57,HJKAEIBCLGMFD
+
+      """
+    expect graded(class) == """
+      name,code,score,out_of,percent,lost,against,unknown
+      Seat 1,easy-1,9,9,100,,,
+      Seat 2,,,,,,,
+      Seat 3,,,,,,,
+      Seat 4,easy-1,0,9,0,A B C D E F G H I,,
+      Seat 5,,,,,,,
+      Seat 6,medium-494870,11,12,92,J,7,
+      Seat 7,medium-494870,12,12,100,,,
+      Seat 8,easy-17,8,9,89,C,4,
+      Seat 9,medium-57,12,13,92,F,13,
+
+      """
+  })
+}
+
 test "grade reads what a spreadsheet saves" with scenarios {
   with_tool(() => {
     rows: List<Text> = [
@@ -559,6 +590,29 @@ test "--missed lists each cliff's conclusions, with the most missed first" with 
         1 against 7. A before C. Fault A is cut off by erosion surface C (48 m across, 25 m up).
 
       Cliff easy-1: 1 of 3 accepted
+
+      """
+  })
+}
+
+test "--missed passes over a student who's marked absent" with scenarios {
+  with_tool(() => {
+    class = """
+      name,code,answer
+      Seat 1,easy-1,Absent
+      Seat 2,medium-494870,absent
+      Seat 3,hard-191078,RHPIONJCMFKDGLAQBE
+      Seat 4,hard-191078,absent
+      Seat 5,medium-494870,GKHDEBLICFJA
+      Seat 6,medium-494870,GKHDJEBLICFA
+
+      """
+    expect graded(class, "--missed") == """
+      Cliff hard-191078: 0 of 1 accepted
+        1 against 13. D before K. The base of siltstone D is stepped across fault K (32 m up on the left, 32 m up on the right). Allowing for its dip, it's lower on the right.
+
+      Cliff medium-494870: 1 of 2 accepted
+        1 against 7. J before L. The top of chalk L stays in line across the path of fault J (28 m across, 30 m up).
 
       """
   })
