@@ -20,6 +20,24 @@ test "a blank answer is a paper if it has a code, and names may repeat" {
     == [sat("Ann", []), Student { name: "Ann", paper: none }]
 }
 
+fn spelled_absent(capitals: [Bool; 6]) -> Text {
+  List.filled_by(6, at => (if capitals[at] { "ABSENT" } else { "absent" })[at..at + 1]).join("")
+}
+
+test "the word absent is no paper, in any case, with or without a code" (capitals: [Bool; 6]) {
+  (code, word) = (each("", "easy-1", "HARD-3"), spelled_absent(capitals))
+  cell: Text = each(word, " {word}\u{a0}", "\"\t{word}\n\"")
+  expect parse("name,code,answer\nAnn,{code},{cell}\n") == [Student { name: "Ann", paper: none }]
+}
+
+test "with anything more in its cell, it's an answer" (capitals: [Bool; 6]) {
+  var cell = spelled_absent(capitals)
+  cell.insert(each(0..7), each("-", ";", "c", " d "))
+  expect parse("name,code,answer\nAnn,easy-1,{cell}\n")[0].paper is not none
+}
+
+expect parse("name,code,answer\nAnn,easy-1,A B S E N T\n") == [sat("Ann", [0, 1, 18, 4, 13, 19])]
+
 expect parse("name,code,answer").is_empty()
 
 fn complaints(text: Str) -> List<Text> {
@@ -67,6 +85,9 @@ test "every bad row is reported, by the number that a spreadsheet gives it" {
     "row 15: the name is blank",
   ]
 }
+
+expect complaints("name,code,answer\nAnn,eazy-1,absent\n")
+  == ["row 2: the code must be a sheet's code, such as medium-4711"]
 
 expect complaints("\n\nname,code,answer\n,easy-1,\n") == ["row 4: the name is blank"]
 
