@@ -76,5 +76,7 @@
   tabs may also stand outside its quotes.
 - A quote inside an unquoted cell is broken CSV, and so is a CR with no LF outside quotes. Bad rows
   above the break are reported with it, and nothing below it is read.
+- `A B S E N T`, with anything between its letters, is an answer and not an absence. An absent student's
+  code isn't printed, and doesn't give its cliff a place in `--missed`.
 - A bad row gets one line, with the first reason that applies: its cells, name, answer, then code.
 - `grade` prints a name as it was given, even one that a spreadsheet would take for a formula.

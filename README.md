@@ -58,7 +58,9 @@ points like any others.
 ## Grading a class
 Save the answers from a spreadsheet as UTF-8 CSV, with the columns `name`, `code` and `answer` in any
 order and case. Other columns, blank rows and spaces around a cell are ignored. Rows may have
-different codes, or the same name. A name with neither code nor answer is an absent student.
+different codes, or the same name. A name with neither code nor answer is an absent student. So is one
+whose answer is just the word `absent`, in any case, with or without a code. A blank answer beside a
+code scores 0.
 
     name,code,answer
     Seat 1,easy-1,DCGAHFBIE
@@ -95,8 +97,8 @@ most missed first. Absent students aren't counted.
       1 against 9. I before E. Shale E rests on breccia I (24 m across, 38 m up).
 
 A row is bad if it has the wrong number of cells, a blank name, an answer that `mark` can't read, a bad
-code, or an answer with no code. Each is reported by its number in the spreadsheet, and nobody is
-graded until they're mended.
+code (even beside `absent`), or any other answer with no code. Each is reported by its number in the
+spreadsheet, and nobody is graded until they're mended.
 
 ## Faults that stop short of a layer
 A fault's path is its line, carried straight on upward from where it ends. A contact where one layer

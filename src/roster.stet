@@ -74,7 +74,8 @@ fn Columns.student(self, cells: [Text]) -> Student {
 }
 
 fn parse_paper(code_cell: Str, answer_cell: Str) -> Paper? {
-  if code_cell.is_empty() and answer_cell.is_empty() { return none }
+  is_absent = answer_cell.equals_no_case_ascii("absent")
+  if code_cell.is_empty() and (answer_cell.is_empty() or is_absent) { return none }
 
   answer = marking.parse(answer_cell)
     else fail BadRow { reason: "the answer must be a list of letters, such as C A B" }
@@ -84,5 +85,5 @@ fn parse_paper(code_cell: Str, answer_cell: Str) -> Paper? {
 
   code = Code.read(code_cell)
     else fail BadRow { reason: "the code must be a sheet's code, such as medium-4711" }
-  Paper { code, answer }
+  if is_absent { none } else { Paper { code, answer } }
 }
