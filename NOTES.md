@@ -1,11 +1,11 @@
 # Notes
 
 ## Open questions about the spec
-- **Should `--given` go on past a box that the rock doesn't settle?** Box 4 of easy-1 may hold A or F.
-  Printing either would claim an order that the rock doesn't support, and shut out a right answer,
-  against rules 1 and 2. The ticket says "up to N", so the letters stop there, and `--given 7` gives
-  `D C G _ _ _ _ _ _`. Leaving a gap, as in `D C G _ _ _ B _ _`, would keep the rules too, but the
-  ticket asks for "the oldest few events".
+- **Should the sheet's fifth rule be worded more exactly?** Rule 14 only holds if it's read in the
+  natural way. Layers that "cross it unbroken" have to include those that stay in line behind a dike
+  or across the canyon (medium-494870). Layers that are "stepped across its path" have to leave out
+  those that a second fault stepped in the same gap (medium-128). The owner gave the words to add to
+  the sheet, so that rule's are unchanged.
 
 ## Rules that must always hold
 1. The key never claims an order that the visible rock doesn't support. It gives its one right answer
@@ -66,7 +66,6 @@
 - `new` makes its folder, replaces the files of the same code, and picks a random seed below a
   million, so that it's short to type.
 - The N of `--given` goes by its value, so 03 and +3 both save files that are named with `given-3`.
-- Where `--given N` fills fewer than N boxes, there's no warning. The key's line shows how many.
 - A change to how cliffs are invented, labeled or judged changes what old codes mean. So paths
   have no say in whether a cliff is fair.
 - In a class's file, blank rows above the heading are ignored like any others, and still count in row
@@ -79,4 +78,3 @@
 - `A B S E N T`, with anything between its letters, is an answer and not an absence. An absent student's
   code isn't printed, and doesn't give its cliff a place in `--missed`.
 - A bad row gets one line, with the first reason that applies: its cells, name, answer, then code.
-- `grade` prints a name as it was given, even one that a spreadsheet would take for a formula.

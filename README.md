@@ -45,7 +45,8 @@ files alone. The key, printed or saved, gets a line that shows every box:
 
     Given on the sheet: D C G _ _ _ _ _ _
 
-**You may get fewer than N letters,** though the files are still named for N, so look at that line.
+**You may get fewer than N letters,** with no warning. The files are still named for N, so look at
+that line.
 - The last two boxes always stay empty.
 - The letters stop at the first box that more than one event could fill, since printing one there
   would shut out a right answer. Box 4 of easy-1 may hold A or F, so it never gets more than three.
@@ -121,6 +122,14 @@ of a piece of the fault with no letter. Dikes have no paths.
 **A student isn't marked wrong for missing a longer argument,** so `mark` accepts a few answers that a
 closer look would rule out. On medium-55215, two faults pass through the step in chert F. At least one
 of them came after F, yet an answer that puts both before it is accepted.
+
+## Limits
+- An unbroken erosion surface doesn't date a fault that stops short of it (see hard-306926).
+- A head start raises chance scores, since the printed letters earn points.
+- `grade` can't notice another cliff's code. Every seed is a cliff, so a mistyped one is graded.
+- `grade` prints a name like `=1+1` as given, and a spreadsheet may take that for a formula.
+- `grade` refuses semicolon files, and unusual dashes or spaces between letters, such as an en dash
+  or a no-break space.
 
 ## What's proved
 The proofs cover the reasoning, from a list of contacts to conclusions, marks and scores. **Finding

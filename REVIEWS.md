@@ -1,4 +1,6 @@
 # Reviews
+The owner has settled all of the questions in the two reviews of 2027-01-08. README.md and NOTES.md say
+what holds today.
 
 ## 2027-01-08, at eff7196
 **No bug found.**
