@@ -199,7 +199,8 @@ checked on every run.
     or a contact that's stepped, unbroken or in line, with no other fault to account for it.
   - It works the sheet without the key, and has to find no order for any either-order pair. It
     follows the same rules as the program, so it wouldn't find one that takes a longer argument.
-- That the sheet prints each rule that the key rests on, and that its rules hold on every cliff.
+- That the sheet prints each rule that the key rests on, and that its rules about a layer's dip, a
+  layer alongside a fault and a shifted path are true of the cliffs.
 - That the printed key and the saved one both show the true order as their one right answer.
 - That the key's "Given on the sheet" line, printed or saved, shows just what the sheet's boxes do,
   and that nothing else on the sheet changes. test/boxes.py reads 78 such sheets back from their SVG.
