@@ -119,6 +119,11 @@ both ways are accepted. That's so if there's less room, if the contact shows on 
 another fault could have moved the path or made a step between the two places, or if the path is that
 of a piece of the fault with no letter. Dikes have no paths.
 
+The sheet's fifth ground rule says that a fault is younger than layers that are stepped across its
+path, and older than layers that cross it unbroken. Layers that "cross it unbroken" include those that
+stay in line behind a dike or across the canyon (see medium-494870). Layers that are "stepped across
+its path" leave out those that a second fault stepped in the same gap (see medium-128).
+
 **A student isn't marked wrong for missing a longer argument,** so `mark` accepts a few answers that a
 closer look would rule out. On medium-55215, two faults pass through the step in chert F. At least one
 of them came after F, yet an answer that puts both before it is accepted.
