@@ -27,6 +27,12 @@ test "dike F of easy-1 is accepted wherever the rock allows it" with scenarios {
   })
 }
 
+test "a code and an answer may be typed loosely" with scenarios {
+  with_tool(() => {
+    expect printed("mark Easy-06 b,c a;d g-e F") == "Accepted.\n"
+  })
+}
+
 test "an answer is accepted though a longer argument would rule it out" with scenarios {
   with_tool(() => {
     expect run_command("mark medium-55215 GHJLDICMKBAEF") == CommandResult { stdout: "Accepted.\n" }
@@ -56,6 +62,14 @@ test "a wrong answer is told why" with scenarios {
     expect refusal("easy-1", "DCGAFHBIEJ") == "Not accepted: this cliff has no J.\n"
     expect run_command("mark easy-1 123").exit_code == 2
     expect run_command("mark easy-1").exit_code == 2
+  })
+}
+
+test "a wrong letter is reported ahead of any other mistake" with scenarios {
+  with_tool(() => {
+    expect refusal("easy-6", "BCADGEZ") == "Not accepted: this cliff has no Z.\n"
+    expect refusal("easy-6", "CBAGEF") == "Not accepted: erosion surface D is left out.\n"
+    expect refusal("easy-6", "BCADGEFF") == "Not accepted: dike F is listed more than once.\n"
   })
 }
 
@@ -131,6 +145,11 @@ test "a fault can't come after a layer that stays in line across its path" with 
             up).
 
       """
+    expect refusal("hard-10979", "OHPGDBQILKNEAFMCJ") == """
+      Not accepted. It goes against:
+        17. J before F. The top of marl F stays in line across the path of fault J (56 m across, 40 m up).
+
+      """
   })
 }
 
@@ -169,8 +188,8 @@ test "with no seed, each cliff is a new one" with scenarios {
 
 test "a folder that can't be made is reported" with scenarios {
   with_tool(() => {
-    write_file("exam", "")
-    failed = run_command("new exam --level easy")
+    write_file("exam", each("", "not a folder\n"))
+    failed = run_command("new exam --level easy {each("", "--seed 6")}")
     expect failed.exit_code == 3 and failed.stdout == "" and failed.stderr.contains("exam")
   })
 }
@@ -496,6 +515,25 @@ test "grade gives no score to a student who's marked absent" with scenarios {
   })
 }
 
+test "grade scores A B S E N T as letters, and prints a formula as a name" with scenarios {
+  with_tool(() => {
+    class = """
+      name,code,answer
+      Seat 1,easy-6,A B S E N T
+      Seat 2,easy-6,ABSENT
+      =1+1,easy-6,BCADGEF
+
+      """
+    expect graded(class) == """
+      name,code,score,out_of,percent,lost,against,unknown
+      Seat 1,easy-6,2,7,29,A C D F G,,N S T
+      Seat 2,,,,,,,
+      =1+1,easy-6,7,7,100,,,
+
+      """
+  })
+}
+
 test "grade reads what a spreadsheet saves" with scenarios {
   with_tool(() => {
     rows: List<Text> = [
@@ -555,6 +593,13 @@ test "a bad row or heading stops the whole class from being graded" with scenari
       canyon: row 4: the code must be a sheet's code, such as medium-4711
 
       """
+  })
+}
+
+test "a bad code stops the class from being graded, even beside the word absent" with scenarios {
+  with_tool(() => {
+    expect complaints("name,code,answer\nSeat 1,easy-6,BCADGEF\nSeat 2,eazy-6,absent\n")
+      == "canyon: row 3: the code must be a sheet's code, such as medium-4711\n"
   })
 }
 
