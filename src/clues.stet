@@ -231,9 +231,7 @@ fn View.out_of_line(self) -> List<(Seam, Seam)> {
   var pairs = List<(Seam, Seam)>()
   for a in pieces {
     for b in pieces {
-      if a.below == b.below and a.above == b.above and a.segment.line != b.segment.line {
-        pairs.push((a, b))
-      }
+      if a.is_same_contact(b) and not a.is_in_line_with(b) { pairs.push((a, b)) }
     }
   }
 
@@ -290,9 +288,7 @@ fn View.unbroken(self, crossing: Crossing) -> Clue? {
 
 fn View.in_line(self, crossing: Crossing, known: [Fact]) -> Clue? {
   Crossing { fault, seam, at } = crossing
-  pieces = @face.seams.filter(each => {
-    each.segment.line == seam.segment.line and Seam { ..each, segment: seam.segment } == seam
-  })
+  pieces = @face.seams.filter(each => each.is_in_line_with(seam))
 
   // Most contacts are only on one side, and looking for spots is slow.
   if pieces.all(each => each.segment.end().x < at.x + touching) { return none }
@@ -348,7 +344,7 @@ fn View.spot_on(self, seam: Seam, rocks: [Letter]) -> Spot {
 }
 
 fn View.spot_at(self, seam: Seam, at: Point) -> Spot {
-  Spot { at, room: @room(at, other => Seam { ..other, segment: seam.segment } != seam) }
+  Spot { at, room: @room(at, other => not other.is_same_contact(seam)) }
 }
 
 fn View.room(self, at: Point, is_in_the_way: fn(Seam) -> Bool) -> F64 {

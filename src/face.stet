@@ -49,6 +49,16 @@ pub data Seam { segment: Segment, below: Letter, above: Letter, surface: Letter?
 
 pub fn Seam.touches(self, rock: Letter) -> Bool { @below == rock or @above == rock }
 
+// A fault, a dike or the canyon can break one contact into several seams.
+pub fn Seam.is_same_contact(self, other: Seam) -> Bool {
+  @below == other.below and @above == other.above and @surface == other.surface
+}
+
+// Whether the two are pieces of one contact, with no step between them.
+pub fn Seam.is_in_line_with(self, other: Seam) -> Bool {
+  @segment.line == other.segment.line and @is_same_contact(other)
+}
+
 // Nothing in a Face says when anything happened.
 pub data Face {
   kinds: List<Kind>,  // By letter.
@@ -237,9 +247,7 @@ fn joined(pieces: [Seam]) -> List<Seam> {
   var seams = List<Seam>()
   for piece in pieces {
     before = seams.find_where(seam => {
-      seam.segment.span.right == piece.segment.span.left
-        and seam.segment.line == piece.segment.line
-        and Seam { ..seam, segment: piece.segment } == piece
+      seam.segment.span.right == piece.segment.span.left and seam.is_in_line_with(piece)
     })
 
     if before is some(at) {
