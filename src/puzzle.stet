@@ -1,7 +1,9 @@
 // Invents cliffs until one makes a fair question, and works out its key.
 import random
 import ./clues { Clue }
+import ./contacts
 import ./face { Face, Kind }
+import ./fault_paths
 import ./history { Event, Time }
 import ./invent { Level }
 import ./labels { Label }
@@ -9,7 +11,7 @@ import ./marking { Verdict }
 import ./order { Fact, Letter, Pair, Past, fits }
 import ./rocks { Rock }
 import ./scoring { Score }
-import ./traces
+import ./view { View }
 
 // What's printed on a sheet so that it can be made again, such as medium-4711.
 pub data Code { level: Level, seed: u64 }
@@ -173,12 +175,12 @@ pub fn Invention.new(code: Code) -> Invention uses nothing {
     (cliff, true_times) = (exposure.face, exposure.true_times)
     if not suits(code.level, cliff.kinds) { continue }
 
-    placed = labels.place(cliff)
-    var found = clues.read_face(cliff, placed)
-    if flaw(cliff, placed, found) is not none { continue }
+    view = View(cliff)
+    var found = contacts.read_face(view)
+    if flaw(view, found) is not none { continue }
 
     // The paths have no say in which cliff is chosen, or printed codes would change their meaning.
-    found += clues.read_paths(cliff, placed, plain_facts(found))
+    found += fault_paths.read_paths(view, plain_facts(found))
     if found.any(clue => true_times[clue.fact.older] >= true_times[clue.fact.younger]) {
       panic("the rock was misread")
     }
@@ -189,7 +191,7 @@ pub fn Invention.new(code: Code) -> Invention uses nothing {
       code,
       face: cliff,
       rocks: rocks.assign(cliff.kinds, edit rng),
-      labels: placed,
+      labels: view.labels,
       found,
       conclusions: conclude(cliff, found),
     }
@@ -198,7 +200,7 @@ pub fn Invention.new(code: Code) -> Invention uses nothing {
   }
 }
 
-// This also ensures that every fault shows, which `clues.read_paths` relies on.
+// This also ensures that every fault shows, which `fault_paths` relies on.
 fn suits(level: Level, kinds: [Kind]) -> Bool {
   level.fewest_events <= kinds.size <= level.most_events and kinds.count(is_steep) == level.cuts
 }
@@ -249,9 +251,10 @@ type Flaw =
   | faint_evidence     // An order hangs on a contact that only some students would make out.
   | glancing_cut       // Two lines meet at so slight an angle that it's hard to see which is cut.
 
-fn flaw(cliff: Face, placed: [Label], found: [Clue]) -> Flaw? {
+fn flaw(view: View, found: [Clue]) -> Flaw? {
+  cliff = view.face
   for letter, kind in cliff.kinds {
-    if kind is not :tilt(_) and not placed.any(label => label.letter == letter) {
+    if kind is not :tilt(_) and not view.labels.any(label => label.letter == letter) {
       return :no_room_for_label
     }
   }
@@ -263,15 +266,15 @@ fn flaw(cliff: Face, placed: [Label], found: [Clue]) -> Flaw? {
     return :faint_evidence
   }
 
-  if has_glancing_cut(cliff) { :glancing_cut } else { none }
+  if has_glancing_cut(view) { :glancing_cut } else { none }
 }
 
 fn is_steep(kind: Kind) -> Bool { kind is :fault | :dike }
 
 const least_crossing_degrees = 25.0
 
-fn has_glancing_cut(cliff: Face) -> Bool {
-  steep = traces.find(cliff).filter(line => is_steep(cliff.kinds[line.maker]))
+fn has_glancing_cut(view: View) -> Bool {
+  steep = view.traces.filter(line => is_steep(view.face.kinds[line.maker]))
   steep.any(a => steep.any(b => {
     a.maker != b.maker
       and a.first().segment.line.degrees_to(b.first().segment.line) < least_crossing_degrees

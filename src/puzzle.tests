@@ -54,7 +54,7 @@ test "an answer that goes against any contact is refused, cited or not" (level: 
   puzzle = Puzzle(Code { level, seed })
   right = order.some_order(puzzle.facts(), puzzle.face.letters())
   expect puzzle.accepts(right)
-  for clue in clues.read_face(puzzle.face, puzzle.labels) {
+  for clue in contacts.read_face(View(puzzle.face)) {
     var wrong = copy right
     wrong.swap(place_in(right, clue.fact.older), place_in(right, clue.fact.younger))
     expect not puzzle.accepts(wrong)
@@ -230,14 +230,14 @@ fn stepped_by(fault: Event, dip: Int) -> Invention {
   ]
   var rng = random.new(1)
   exposure = face.expose(events, edit rng)
-  (cliff, placed) = (exposure.face, labels.place(exposure.face))
-  var found = clues.read_face(cliff, placed)
-  found += clues.read_paths(cliff, placed, plain_facts(found))
+  (cliff, view) = (exposure.face, View(exposure.face))
+  var found = contacts.read_face(view)
+  found += fault_paths.read_paths(view, plain_facts(found))
   puzzle = Puzzle {
     code: Code { level: :easy, seed: 0 },
     face: cliff,
     rocks: rocks.assign(cliff.kinds, edit rng),
-    labels: placed,
+    labels: view.labels,
     found,
     conclusions: conclude(cliff, found),
   }
@@ -283,9 +283,8 @@ test "each rock has its own pattern, and each tilted layer shows its dip" (
 
 fn flaw_in(events: [Event]) -> Flaw? {
   var rng = random.new(1)
-  cliff = face.expose(events, edit rng).face
-  placed = labels.place(cliff)
-  flaw(cliff, placed, clues.read_face(cliff, placed))
+  view = View(face.expose(events, edit rng).face)
+  flaw(view, contacts.read_face(view))
 }
 
 expect flaw_in([:deposit(100), :deposit(200)]) is none
@@ -298,7 +297,7 @@ expect flaw_in([:deposit(400), model.dike_from(300, 300), model.dike_from(240, 1
 fn glances(first_slope: Int, second_slope: Int) -> Bool {
   var events: List<Event> = [:deposit(500)], rng = random.new(1)
   for slope in [first_slope, second_slope] { events.push(:fault(Line.through(400, 200, slope), 1)) }
-  has_glancing_cut(face.expose(events + [model.planed_to(400)], edit rng).face)
+  has_glancing_cut(View(face.expose(events + [model.planed_to(400)], edit rng).face))
 }
 
 test "two nearly upright faults that lean opposite ways meet at a glancing angle" {

@@ -29,6 +29,11 @@ pub fn Trace.distance(self, at: Point) -> F64 {
   nearest
 }
 
+// Whether the line carries on both ways from a place.
+pub fn Trace.passes_through(self, at: Point) -> Bool {
+  @distance_to_end(at) > touching and @distance(at) < touching
+}
+
 // Corners are exact fractions with small denominators, so two that are this close are the same.
 pub const touching = 1e-8
 

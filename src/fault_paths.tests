@@ -1,0 +1,108 @@
+import random
+import vectors { Vec2 }
+import ./clues { all_clues, reading }
+import ./geometry { Span }
+import ./history { Event, Reach, world_left, world_right }
+import ./labels { Label }
+import ./model { canyon_below, dike_from, fault_from, planed_to, tilt_by }
+
+// The fault lifts the base of the top layer from 300 to 330 on its left.
+const faulted: List<Event> = [:deposit(100), :deposit(300), :deposit(500), fault_from(300, 200, 15)]
+
+test "a step dates a fault if both sides have room for a ring, even with none for a letter" {
+  expect reading(faulted + [canyon_below(each(400, 337))]) == "0<1 1<2 2<3"
+  expect reading(faulted + [canyon_below(each(336, 330))]) == "0<1 1<2 1<3"
+}
+
+test "a step that either of two faults could have made dates neither" {
+  expect reading(faulted + [fault_from(400, 300, 5), canyon_below(400)]) == "0<1 1<2 1<3 1<4"
+}
+
+// The dike hides the place where the fault meets the erosion surface.
+fn buried_fault(ground: Int) -> List<Event> {
+  [
+    :deposit(300),
+    fault_from(300, 200, 15),
+    planed_to(200),
+    :deposit(300),
+    :deposit(ground),
+    dike_from(480, -200),
+  ]
+}
+
+test "an unbroken contact dates a fault if there's room for a ring where they cross" {
+  expect reading(buried_fault(400)) == "0<1 0<2 1<3 2<3 3<4 4<5"
+  expect reading(buried_fault(307)) == "0<1 0<2 1<3 2<3 3<5"
+  expect reading(buried_fault(306)) == "0<1 0<2 1<5 2<3 3<5"
+}
+
+test "but not if another fault could have moved the path on its way there" {
+  expect reading(buried_fault(400) + [fault_from(570, -200, 10)]) == "0<1 0<2 1<5 2<3 3<4 4<5 4<6"
+  expect reading(buried_fault(400) + [fault_from(650, -200, 10)]) == "0<1 0<2 1<3 2<3 3<4 4<5 4<6"
+}
+
+test "a fault that an unbroken contact dates can't account for a step above that" {
+  events: List<Event> = [
+    :deposit(300),
+    fault_from(300, 200, 10),
+    planed_to(120),
+    :deposit(190),
+    :deposit(300),
+    :deposit(500),
+    dike_from(405, -200),
+    fault_from(590, -300, 10),
+    canyon_below(400),
+  ]
+  expect reading(events) == "0<1 0<2 1<3 2<3 3<4 4<5 5<6 5<7"
+}
+
+type Obstacle = dike | letter | canyon | filled_canyon
+type Shift = Int where -20 <= it <= 20
+
+// The fault's path meets the top of layer 3 at 450 across, whatever the tilt.
+test "a contact that stays in line dates a fault, whatever is in the way" (
+  obstacle: Obstacle,
+  shift: Shift,
+  dip: Shift,
+) {
+  var events = buried_fault(400), more_labels = List<Label>(), rng = random.new(1)
+  match obstacle {
+    :dike => events.push(dike_from(583 + shift, -200))
+    :letter => more_labels.push(Label { letter: 0, at: Vec2 { x: F64(450 + shift), y: 311.0 } })
+    :canyon => events.push(canyon_below(380 + shift))
+    :filled_canyon => events += [canyon_below(340 + shift), :deposit(420)]
+  }
+
+  exposure = face.expose(events + [tilt_by(dip)], edit rng)
+  var view = View(exposure.face)
+  view.labels += more_labels
+  facts = all_clues(view).filter(clue => clue.is_plain()).map(clue => clue.fact)
+  [fault, layer] =
+    [1, 3].filter_map(time => exposure.true_times.find(time)) else panic("both are in view")
+  expect order.follows(facts, fault, layer)
+}
+
+// The faults lean together and drop both rims of the canyon by as much, so the rims stay in line.
+test "but not if a second fault could have undone the step" {
+  faults: List<Event> = [fault_from(280, 200, -15), fault_from(620, -200, 15)]
+  expect reading([:deposit(100), :deposit(330), :deposit(500)] + faults + [canyon_below(400)])
+    == "0<1 1<2 1<3 1<4"
+}
+
+// The first fault's line passes left of the canyon, but the second has carried its top half into
+// it.
+test "nor if that fault could have been moved in between, out of sight" {
+  faults: List<Event> = [fault_from(685, -100, -30), fault_from(385, 300, 10)]
+  expect reading([:deposit(100), :deposit(305), :deposit(500)] + faults + [canyon_below(360)])
+    == "0<1 1<2 1<3 1<4"
+}
+
+test "nor if one side has no room for a ring" {
+  rim = each(306, 307)
+  ground: List<Reach> = [
+    Reach { span: Span(world_left, 450), line: Line.level(400) },
+    Reach { span: Span(450, world_right), line: Line.level(rim) },
+  ]
+  expect reading(buried_fault(400) + [:erosion(ground), canyon_below(400)]).contains("1<3")
+    == (rim == 307)
+}
