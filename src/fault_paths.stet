@@ -143,21 +143,31 @@ fn Survey.unbroken(self, crossing: Crossing) -> Clue? {
 
 fn Survey.in_line(self, crossing: Crossing) -> Clue? {
   Crossing { fault, seam, at } = crossing
-  pieces = @view.face.seams.filter(each => each.is_in_line_with(seam))
-
-  // Most contacts are only on one side, and looking for spots is slow.
-  if pieces.all(each => each.segment.end().x < at.x + touching) { return none }
-  if pieces.all(each => each.segment.start().x > at.x - touching) { return none }
+  pieces = try @pieces_on_both_sides(crossing)
 
   // A second fault's step could have undone this one's.
   others = @could_have_shifted(seam.above).filter(other => other.maker != fault.maker)
   if others.any(other => @is_lost_beyond(other.maker, crossing)) { return none }
-  spots = @plain_spots(pieces, at)
-    .filter(spot => not others.any(other => comes_between(other, spot.at, at)))
 
-  left = try spots.first_where(spot => spot.at.x < at.x)
-  right = try spots.first_where(spot => spot.at.x > at.x)
+  (left, right) = try @spots_short_of(others, pieces, at)
   Clue(fault.maker, seam.below, :in_line(right, at), left)
+}
+
+// The pieces of the contact that are in line with the crossing. Most contacts are only on one side
+// of it, and giving up on those saves a slow search for spots.
+fn Survey.pieces_on_both_sides(self, crossing: Crossing) -> List<Seam>? {
+  pieces = @view.face.seams.filter(each => each.is_in_line_with(crossing.seam))
+  is_on_left = pieces.any(each => each.segment.start().x <= crossing.at.x - touching)
+  is_on_right = pieces.any(each => each.segment.end().x >= crossing.at.x + touching)
+  if is_on_left and is_on_right { pieces } else { none }
+}
+
+// Picks a plain spot on each side of a place, with none of the `faults` in between.
+fn Survey.spots_short_of(self, faults: [Trace], pieces: [Seam], at: Point) -> (Spot, Spot)? {
+  spots = @plain_spots(pieces, at)
+    .filter(spot => not faults.any(fault => comes_between(fault, spot.at, at)))
+
+  (try spots.first_where(spot => spot.at.x < at.x), try spots.first_where(spot => spot.at.x > at.x))
 }
 
 // Whether the crossing's fault could have moved each path of `other`, to where it can't be seen.
