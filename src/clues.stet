@@ -19,11 +19,23 @@ pub data Spot { at: Point, room: F64 }
 // Which side is lower allows for the contact's dip, as the heights of the two spots don't.
 pub data Step { right: Spot, dips: Bool, is_lower_on_right: Bool }
 
-// If a clue is seen on both sides of a path, its `spot` is the one on the left.
-pub data Clue { fact: Fact, evidence: Evidence, spot: Spot }
+// Why a contact may settle nothing, however much room it has.
+pub type Doubt =
+  | no_letter        // A student can't tell which events meet there.
+  | might_end_there  // A dike that seems to be cut could be the younger, and have stopped there.
+  | might_branch     // A fault that seems to be cut could be the younger, and have branched off.
 
-pub fn Clue.new(older: Letter, younger: Letter, evidence: Evidence, spot: Spot) -> Clue {
-  Clue { fact: Fact { older, younger }, evidence, spot }
+// If a clue is seen on both sides of a path, its `spot` is the one on the left.
+pub data Clue { fact: Fact, evidence: Evidence, spot: Spot, doubt: Doubt? }
+
+pub fn Clue.new(
+  older: Letter,
+  younger: Letter,
+  evidence: Evidence,
+  spot: Spot,
+  doubt: Doubt? = none,
+) -> Clue {
+  Clue { fact: Fact { older, younger }, evidence, spot, doubt }
 }
 
 // A circle of this radius is about 3 mm across on a printed sheet.
@@ -39,4 +51,4 @@ pub fn Clue.spots(self) -> List<Spot> {
   }
 }
 
-pub fn Clue.is_plain(self) -> Bool { @spots().all(spot => spot.is_plain()) }
+pub fn Clue.is_plain(self) -> Bool { @doubt is none and @spots().all(spot => spot.is_plain()) }
