@@ -1,7 +1,7 @@
 // A clue is a place on the picture that shows which of two events came first.
 // Which clues count as plain helps to decide the cliff that a code gets.
 import ./geometry { Point }
-import ./order { Fact, Letter }
+import ./order { Fact, Letter, Past, fits }
 
 pub type Evidence =
   | rests_on  // A layer lies on an older layer, or on an erosion surface.
@@ -52,3 +52,15 @@ pub fn Clue.spots(self) -> List<Spot> {
 }
 
 pub fn Clue.is_plain(self) -> Bool { @doubt is none and @spots().all(spot => spot.is_plain()) }
+
+pub spec fn fits_plain_clues(past: Past, found: [Clue]) -> Bool {
+  past.times.size == order.letter_count and every clue in found {
+    if clue.is_plain() { past.times[clue.fact.older] < past.times[clue.fact.younger] }
+  }
+}
+
+pub fn plain_facts(found: [Clue]) -> List<Fact> {
+  claim every past: Past { fits(past, result) == fits_plain_clues(past, found) }
+
+  found.filter(clue => clue.is_plain()).map(clue => clue.fact)
+}

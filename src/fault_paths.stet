@@ -4,15 +4,21 @@
 // Paths are read once a cliff has been chosen. So an edit here can change a key and its marks, but
 // never the cliff that a printed code gets.
 import ./clues { Clue, Spot, Step, least_room }
+import ./draft { Draft }
 import ./face { Seam }
 import ./geometry { Line, Point }
 import ./order { Fact, Letter }
 import ./traces { Trace, touching }
 import ./view { View }
 
-// Returns only plain clues that add an order to what's `known`. Every fault has to show somewhere
-// on the face, since one that's wholly hidden could make a step or move a path unseen.
-pub fn read_paths(view: View, known: [Fact]) -> List<Clue> {
+// Returns the draft's clues, followed by those of its paths. Every fault has to show somewhere on
+// the face, since one that's wholly hidden could make a step or move a path unseen.
+pub fn all_clues(draft: Draft) -> List<Clue> {
+  draft.found + read_paths(draft.view, clues.plain_facts(draft.found))
+}
+
+// Returns only plain clues that add an order to what's `known`.
+fn read_paths(view: View, known: [Fact]) -> List<Clue> {
   faults = view.traces.filter(line => view.face.kinds[line.maker] is :fault)
   var survey = Survey { view, faults, known }, found = List<Clue>()
 

@@ -1,6 +1,6 @@
 import random
 import vectors { Vec2 }
-import ./clues { all_clues, reading }
+import ./clues { plain_facts, reading }
 import ./geometry { Span }
 import ./history { Event, Reach, world_left, world_right }
 import ./labels { Label }
@@ -76,7 +76,7 @@ test "a contact that stays in line dates a fault, whatever is in the way" (
   exposure = face.expose(events + [tilt_by(dip)], edit rng)
   var view = View(exposure.face)
   view.labels += more_labels
-  facts = all_clues(view).filter(clue => clue.is_plain()).map(clue => clue.fact)
+  facts = plain_facts(all_clues(Draft(view)))
   [fault, layer] =
     [1, 3].filter_map(time => exposure.true_times.find(time)) else panic("both are in view")
   expect order.follows(facts, fault, layer)

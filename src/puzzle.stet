@@ -1,8 +1,8 @@
 // Invents cliffs until one makes a fair question, and works out its key.
 import random
-import ./clues { Clue }
-import ./contacts
-import ./face { Face, Kind }
+import ./clues { Clue, fits_plain_clues, plain_facts }
+import ./draft { Draft, suits }
+import ./face { Face }
 import ./fault_paths
 import ./history { Event, Time }
 import ./invent { Level }
@@ -56,12 +56,6 @@ pub type Puzzle {
     clue.fact.older < @face.kinds.size and clue.fact.younger < @face.kinds.size
   }
   claim order.is_possible(@conclusions.map(clue => clue.fact))
-
-spec fn fits_plain_clues(past: Past, found: [Clue]) -> Bool {
-  past.times.size == order.letter_count and every clue in found {
-    if clue.is_plain() { past.times[clue.fact.older] < past.times[clue.fact.younger] }
-  }
-}
 
 // With no ports, nothing but the code can choose the cliff.
 pub fn Puzzle.new(code: Code) -> Puzzle uses nothing {
@@ -172,43 +166,45 @@ pub fn Invention.new(code: Code) -> Invention uses nothing {
   loop {
     events = invent.history(code.level, edit rng)
     exposure = face.expose(events, edit rng)
-    (cliff, true_times) = (exposure.face, exposure.true_times)
-    if not suits(code.level, cliff.kinds) { continue }
+    if not suits(code.level, exposure.face.kinds) { continue }
 
-    view = View(cliff)
-    var found = contacts.read_face(view)
-    if flaw(view, found) is not none { continue }
-
-    // The paths have no say in which cliff is chosen, or printed codes would change their meaning.
-    found += fault_paths.read_paths(view, plain_facts(found))
-    if found.any(clue => true_times[clue.fact.older] >= true_times[clue.fact.younger]) {
-      panic("the rock was misread")
+    draft = Draft(View(exposure.face))
+    if draft.flaw() is none {
+      return finish(code, events, exposure.true_times, draft, edit rng)
     }
-
-    prove fits(past_with(true_times), plain_facts(found))
-
-    puzzle = Puzzle {
-      code,
-      face: cliff,
-      rocks: rocks.assign(cliff.kinds, edit rng),
-      labels: view.labels,
-      found,
-      conclusions: conclude(cliff, found),
-    }
-
-    return Invention { puzzle, events, true_times }
   }
 }
 
-// This also ensures that every fault shows, which `fault_paths` relies on.
-fn suits(level: Level, kinds: [Kind]) -> Bool {
-  level.fewest_events <= kinds.size <= level.most_events and kinds.count(is_steep) == level.cuts
-}
+// Works out the key to a cliff that has been chosen, and deals its kinds of rock.
+fn finish(
+  code: Code,
+  take events: List<Event>,
+  take true_times: List<Time>,
+  take draft: Draft,
+  edit rng: random.Rng,
+) -> Invention {
+  proved require true_times.size == draft.view.face.kinds.size
+  proved require draft.view.face.shows_every_layer() and draft.view.face.names_tilts_by_layers()
+  claim result.puzzle.code == code and result.events == events and result.true_times == true_times
 
-fn plain_facts(found: [Clue]) -> List<Fact> {
-  claim every past: Past { fits(past, result) == fits_plain_clues(past, found) }
+  found = fault_paths.all_clues(draft)
+  if found.any(clue => true_times[clue.fact.older] >= true_times[clue.fact.younger]) {
+    panic("the rock was misread")
+  }
 
-  found.filter(clue => clue.is_plain()).map(clue => clue.fact)
+  prove fits(past_with(true_times), plain_facts(found))
+
+  cliff = draft.view.face
+  puzzle = Puzzle {
+    code,
+    face: cliff,
+    rocks: rocks.assign(cliff.kinds, edit rng),
+    labels: draft.view.labels,
+    found,
+    conclusions: conclude(cliff, found),
+  }
+
+  Invention { puzzle, events, true_times }
 }
 
 // Picks the clues that the key cites.
@@ -243,41 +239,4 @@ fn conclude(cliff: Face, found: [Clue]) -> List<Clue> {
 
 fn place_in(sequence: [Letter], letter: Letter) -> Size {
   sequence.find(letter) else panic("clues are about the face's letters")
-}
-
-type Flaw =
-  | no_room_for_label  // Something shows, but too little of it to ask about.
-  | broken_column      // Two layers, erosions or tilts aren't joined by contacts.
-  | faint_evidence     // An order hangs on a contact that only some students would make out.
-  | glancing_cut       // Two lines meet at so slight an angle that it's hard to see which is cut.
-
-fn flaw(view: View, found: [Clue]) -> Flaw? {
-  cliff = view.face
-  for letter, kind in cliff.kinds {
-    if kind is not :tilt(_) and not view.labels.any(label => label.letter == letter) {
-      return :no_room_for_label
-    }
-  }
-
-  facts = plain_facts(found)
-  column = cliff.letters().filter(letter => not is_steep(cliff.kinds[letter]))
-  if column.any(a => column.any(b => order.is_open(facts, a, b))) { return :broken_column }
-  if found.any(clue => not order.follows(facts, clue.fact.older, clue.fact.younger)) {
-    return :faint_evidence
-  }
-
-  if has_glancing_cut(view) { :glancing_cut } else { none }
-}
-
-fn is_steep(kind: Kind) -> Bool { kind is :fault | :dike }
-
-const least_crossing_degrees = 25.0
-
-fn has_glancing_cut(view: View) -> Bool {
-  steep = view.traces.filter(line => is_steep(view.face.kinds[line.maker]))
-  steep.any(a => steep.any(b => {
-    a.maker != b.maker
-      and a.first().segment.line.degrees_to(b.first().segment.line) < least_crossing_degrees
-      and a.ends().any(end => b.distance(end) < 2.0 * labels.radius)
-  }))
 }
