@@ -1,15 +1,13 @@
-import random
 import ./draft { Draft }
-import ./face
 import ./fault_paths { all_clues }
+import ./helpers { exposed, invented }
 import ./history { Event }
 import ./invent { Level }
 import ./view { View }
 
 // Returns the essential facts that are plain to see, with each event named by its true time.
 pub fn reading(events: [Event]) -> Text {
-  var rng = random.new(1)
-  exposure = face.expose(events, edit rng)
+  exposure = exposed(events)
   order.essential(plain_facts(all_clues(Draft(View(exposure.face)))))
     .map(fact => "{exposure.true_times[fact.older]}<{exposure.true_times[fact.younger]}")
     .sorted()
@@ -17,8 +15,7 @@ pub fn reading(events: [Event]) -> Text {
 }
 
 test "no clue, however faint, goes against what happened" (level: Level, seed: u32) {
-  var rng = random.new(seed)
-  exposure = face.expose(invent.history(level, edit rng), edit rng)
+  (_, exposure) = invented(level, seed)
   draft = Draft(View(exposure.face))
 
   // A cliff with a hidden cut is passed over before its paths are read.

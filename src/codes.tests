@@ -1,12 +1,13 @@
 // A sheet's code has to bring back the same cliff. A small change to a measured limit moves so few
 // codes that a sample misses them, so these are codes that sit right at each limit.
 import crc
+import ./helpers { code_of }
 import ./puzzle { Code, Puzzle }
 import ./sheet
 
 // Sums the picture and the legend.
 fn sheet_sum(code: Str) -> u32 {
-  page = sheet.draw(Puzzle(Code.read(code) else panic("not a code")))
+  page = sheet.draw(Puzzle(code_of(code)))
   crc.crc32(0, page.cut_text("What you may assume").0)
 }
 

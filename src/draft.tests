@@ -1,12 +1,9 @@
-import random
 import ./geometry { Line }
+import ./helpers { exposed, invented }
 import ./history { Event }
 import ./model
 
-fn flaw_in(events: [Event]) -> Flaw? {
-  var rng = random.new(1)
-  Draft(View(face.expose(events, edit rng).face)).flaw()
-}
+fn flaw_in(events: [Event]) -> Flaw? { Draft(View(exposed(events).face)).flaw() }
 
 expect flaw_in([:deposit(100), :deposit(200)]) is none
 expect flaw_in([:deposit(100), :deposit(105), :deposit(200)]) == :no_room_for_label
@@ -16,9 +13,9 @@ expect flaw_in([:deposit(400), model.dike_from(300, 300), model.dike_from(240, 1
   == :glancing_cut
 
 fn glances(first_slope: Int, second_slope: Int) -> Bool {
-  var events: List<Event> = [:deposit(500)], rng = random.new(1)
+  var events: List<Event> = [:deposit(500)]
   for slope in [first_slope, second_slope] { events.push(:fault(Line.through(400, 200, slope), 1)) }
-  has_glancing_cut(View(face.expose(events + [model.planed_to(400)], edit rng).face))
+  has_glancing_cut(View(exposed(events + [model.planed_to(400)]).face))
 }
 
 test "two nearly upright faults that lean opposite ways meet at a glancing angle" {
@@ -49,9 +46,8 @@ test "a cliff is passed over if two faults only cross at its very edge" {
 
 // The hidden fault has moved the other one's path, and the cliff has no flaw besides.
 test "a cliff is passed over if one of its faults is wholly hidden" {
-  var rng = random.new(10052)
-  events = invent.history(:medium, edit rng)
-  kinds = face.expose(events, edit rng).face.kinds
+  (events, exposure) = invented(:medium, 10052)
+  kinds = exposure.face.kinds
   expect events.count(event => event is :fault(_, _)) == 2
   expect kinds.count(kind => kind is :fault) == 1
   expect Level.medium.fewest_events <= kinds.size <= Level.medium.most_events

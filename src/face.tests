@@ -1,9 +1,5 @@
+import ./helpers { exposed }
 import ./model { dike_from, fault_from, planed_to, tilt_by }
-
-fn exposed(events: [Event]) -> Exposure {
-  var rng = random.new(1)
-  expose(events, edit rng)
-}
 
 fn seen(events: [Event]) -> List<Time> { exposed(events).true_times.sorted() }
 

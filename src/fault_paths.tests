@@ -1,7 +1,7 @@
-import random
 import vectors { Vec2 }
 import ./clues { plain_facts, reading }
 import ./geometry { Span }
+import ./helpers { exposed }
 import ./history { Event, Reach, world_left, world_right }
 import ./labels { Label }
 import ./model { canyon_below, dike_from, fault_from, planed_to, tilt_by }
@@ -65,7 +65,7 @@ test "a contact that stays in line dates a fault, whatever is in the way" (
   shift: Shift,
   dip: Shift,
 ) {
-  var events = buried_fault(400), more_labels = List<Label>(), rng = random.new(1)
+  var events = buried_fault(400), more_labels = List<Label>()
   match obstacle {
     :dike => events.push(dike_from(583 + shift, -200))
     :letter => more_labels.push(Label { letter: 0, at: Vec2 { x: F64(450 + shift), y: 311.0 } })
@@ -73,7 +73,7 @@ test "a contact that stays in line dates a fault, whatever is in the way" (
     :filled_canyon => events += [canyon_below(340 + shift), :deposit(420)]
   }
 
-  exposure = face.expose(events + [tilt_by(dip)], edit rng)
+  exposure = exposed(events + [tilt_by(dip)])
   var view = View(exposure.face)
   view.labels += more_labels
   facts = plain_facts(all_clues(Draft(view)))

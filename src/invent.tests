@@ -1,15 +1,9 @@
 import vectors { Vec2 }
-import ./face { Exposure }
+import ./helpers { invented }
 import ./model
 
-fn exposed(level: Level, seed: u32) -> (List<Event>, Exposure) {
-  var rng = random.new(seed)
-  events = history(level, edit rng)
-  (events, face.expose(events, edit rng))
-}
-
 test "the face shows the rock that the model has at each place" (level: Level, seed: u32) {
-  (events, exposure) = exposed(level, seed)
+  (events, exposure) = invented(level, seed)
   for column in 0..16 {
     for row in 0..10 {
       at = Vec2 { x: F64(column) * 53.0 + 0.3183, y: F64(row) * 51.0 + 0.2718 }
@@ -22,7 +16,7 @@ test "the face shows the rock that the model has at each place" (level: Level, s
 }
 
 test "nothing settles against a fault or a dike" (level: Level, seed: u32) {
-  (_, exposure) = exposed(level, seed)
+  (_, exposure) = invented(level, seed)
   (kinds, times) = (exposure.face.kinds, exposure.true_times)
   for seam in exposure.face.seams {
     if seam.surface is some(surface) {
@@ -36,7 +30,7 @@ test "nothing settles against a fault or a dike" (level: Level, seed: u32) {
 }
 
 test "no tilt comes between a layer and the one that it simply rests on" (level: Level, seed: u32) {
-  (events, exposure) = exposed(level, seed)
+  (events, exposure) = invented(level, seed)
   (cliff, times) = (exposure.face, exposure.true_times)
   for seam in cliff.seams.filter(each => cliff.is_bedding(each)) {
     expect not events[times[seam.below]..times[seam.above]].any(event => event is :tilt(_))
@@ -44,7 +38,7 @@ test "no tilt comes between a layer and the one that it simply rests on" (level:
 }
 
 test "the ground runs right across the picture" (level: Level, seed: u32) {
-  (_, exposure) = exposed(level, seed)
+  (_, exposure) = invented(level, seed)
   length = exposure.face.ground.sum(segment => segment.end().x - segment.start().x)
   expect (length - F64(face.width)).abs() < 1e-6
 }

@@ -1,3 +1,4 @@
+import ./helpers { code_of }
 import ./puzzle { Code }
 
 // This was checked by eye against its picture. If it changes, codes on printed sheets have changed
@@ -62,7 +63,7 @@ test "the key to easy-112 dates its fault by a step across the side canyon" {
     """
 }
 
-fn key_to(code: Str) -> Text { text(Invention(Code.read(code) else panic("not a code"))) }
+fn key_to(code: Str) -> Text { text(Invention(code_of(code))) }
 
 test "a step counts though the path of a fault that's older than its layers passes through it" {
   expect key_to("medium-128").contains("G before F. The base of gypsum G is stepped across fault F")

@@ -1,3 +1,4 @@
+import ./helpers { code_of }
 import ./invent { Level }
 import ./labels
 import ./puzzle { Code }
@@ -25,7 +26,7 @@ fn expect_nothing_covered(numbers: [Point], rings: [Point], letters: [Point]) {
 
 test "no number covers a letter, a ring or another number on a crowded key" {
   code = each("hard-14080", "hard-23307", "hard-17206", "hard-24632", "hard-37217")
-  made = Puzzle(Code.read(code) else panic("not a code"))
+  made = Puzzle(code_of(code))
   rings = ringed_places(made).map(ringed => ringed.at)
   (numbers, letters) = (tag_places(made), made.labels.map(label => label.at))
   expect_nothing_covered(numbers, rings, letters)

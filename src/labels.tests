@@ -1,11 +1,9 @@
-import random
+import ./helpers { exposed, invented }
 import ./invent { Level }
 import ./model
 
 test "each label is on the thing that it names, and clear of the others" (level: Level, seed: u32) {
-  var rng = random.new(seed)
-  events = invent.history(level, edit rng)
-  exposure = face.expose(events, edit rng)
+  (events, exposure) = invented(level, seed)
   labels = place(exposure.face)
   expect labels.size > 0
 
@@ -25,8 +23,7 @@ test "each label is on the thing that it names, and clear of the others" (level:
 }
 
 test "a layer that's too thin for a label gets none" {
-  var rng = random.new(1)
-  exposure = face.expose([:deposit(100), :deposit(110), :deposit(200)], edit rng)
+  exposure = exposed([:deposit(100), :deposit(110), :deposit(200)])
   expect place(exposure.face).map(label => exposure.true_times[label.letter]).sorted() == [0, 2]
 }
 

@@ -384,15 +384,9 @@ test "mark and grade don't take --given" with scenarios {
   })
 }
 
-fn grade_file(class: Str, options: Str = "") -> CommandResult {
-  write_file("class.csv", class)
-  run_command("grade class.csv {options}")
-}
-
 fn graded(class: Str, options: Str = "") -> Text {
-  result = grade_file(class, options)
-  expect result.exit_code == 0 and result.stderr == ""
-  result.stdout
+  write_file("class.csv", class)
+  printed("grade class.csv {options}")
 }
 
 const scores_heading = "name,code,score,out_of,percent,lost,against,unknown\n"
@@ -567,7 +561,8 @@ test "with no students, the scores are just their heading" with scenarios {
 }
 
 fn complaints(class: Str) -> Text {
-  result = grade_file(class)
+  write_file("class.csv", class)
+  result = run_command("grade class.csv")
   expect result.exit_code == 2 and result.stdout == ""
   result.stderr
 }

@@ -1,6 +1,7 @@
 import math { tau }
 import ./face { Seam }
 import ./geometry { Line, Point }
+import ./helpers { code_of, exposed }
 import ./key
 import ./key_page
 import ./model
@@ -62,7 +63,7 @@ test "an answer that goes against any contact is refused, cited or not" (level: 
 }
 
 fn head_start_on(code: Str, wanted: Size) -> Text {
-  Puzzle(Code.read(code) else panic("not a code")).head_start(wanted).map(order.name).join("")
+  Puzzle(code_of(code)).head_start(wanted).map(order.name).join("")
 }
 
 expect head_start_on("easy-1", 0) == ""
@@ -148,7 +149,7 @@ test "nor is one on any of the first cliffs" {
 
 test "nor where a dike or a letter is in the way" {
   code = each("medium-494870", "hard-1562", "hard-563955")
-  expect_faults_dated(Code.read(code) else panic("not a code"))
+  expect_faults_dated(code_of(code))
 }
 
 test "the model finds each rock that's asked about, and each cited contact" (
@@ -228,9 +229,9 @@ fn stepped_by(fault: Event, dip: Int) -> Invention {
     model.canyon_below(400),
     model.tilt_by(dip),
   ]
-  var rng = random.new(1)
-  exposure = face.expose(events, edit rng)
+  exposure = exposed(events)
   draft = Draft(View(exposure.face))
+  var rng = random.new(1)
   finish(Code { level: :easy, seed: 0 }, events, exposure.true_times, draft, edit rng)
 }
 
@@ -252,7 +253,7 @@ test "and so they do on real cliffs" {
     "hard-1562",
     "hard-191078",
   )
-  expect_steps_read_rightly(Invention(Code.read(code) else panic("not a code")))
+  expect_steps_read_rightly(Invention(code_of(code)))
 }
 
 test "each rock has its own pattern, and each tilted layer shows its dip" (

@@ -1,11 +1,10 @@
-import random
+import ./helpers { exposed }
 import ./history { Event, Time }
 import ./model { dike_from, fault_from, planed_to }
 
 // Returns the event behind each trace.
 fn makers(events: [Event]) -> List<Time> {
-  var rng = random.new(1)
-  exposure = face.expose(events, edit rng)
+  exposure = exposed(events)
   find(exposure.face).map(each => exposure.true_times[each.maker]).sorted()
 }
 
