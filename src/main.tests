@@ -214,58 +214,32 @@ fn printed(command: Str) -> Text {
   result.stdout
 }
 
-test "the sheet rules out a layer that settled level on a tilted one" with scenarios {
+test "a layer can't have settled level on a tilted one" with scenarios {
   with_tool(() => {
     expect refusal("easy-17", "IEBCDGFAH").contains("D before C. The base of sandstone D dips")
-    expect printed("sheet easy-17").contains(
-      "A layer dips like the one that it rests on, unless an erosion surface lies between them."
-    )
   })
 }
 
-test "the sheet rules out a layer that settled against a fault" with scenarios {
+test "a layer can't have settled against a fault" with scenarios {
   with_tool(() => {
     expect refusal("medium-57", "HJKAEIBCLGMFD").contains("F before M. Fault M cuts mudstone F")
-    expect printed("sheet medium-57").contains("A layer that lies alongside a fault was cut by it.")
   })
 }
 
-test "the sheet warns that a path may have been shifted" with scenarios {
+test "the key isn't misled by a path that a later fault has shifted" with scenarios {
   with_tool(() => {
     expect printed("key medium-85").contains("B before D. Fault B is cut off by fault D")
-    expect printed("sheet medium-85")
-      .contains("A fault shifts the path of any older fault that it crosses.")
   })
 }
 
 test "--given adds one line to the key, unless it's 0" with scenarios {
   with_tool(() => {
-    expect printed("key easy-1 --given 3") == """
-      Key to cliff easy-1
+    plain = key.text(Invention(Code { level: :easy, seed: 1 }))
+    expect printed("key easy-1") == plain and printed("key easy-1 --given 0") == plain
 
-      One right answer, oldest first
-        D C G A H F B I E
-        Any order that keeps all of the numbered conclusions is right.
-        Given on the sheet: D C G _ _ _ _ _ _
-
-      Either order is right
-        Gypsum A may come before or after: dike F.
-        Dike F may come before or after: tilting H.
-
-      What the contacts show
-         1. D before C. Chalk C rests on dolostone D (62 m across, 3 m up).
-         2. C before G. Sandstone G rests on chalk C (40 m across, 11 m up).
-         3. G before A. Gypsum A rests on sandstone G (10 m across, 21 m up).
-         4. G before F. Dike F cuts sandstone G (63 m across, 22 m up).
-         5. A before H. The base of gypsum A is no longer level (10 m across, 21 m up).
-         6. F before B. Erosion surface B cuts dike F (63 m across, 25 m up).
-         7. H before B. Erosion surface B cuts tilted sandstone G, and breccia I above it lacks that dip
-            (37 m across, 27 m up).
-         8. B before I. Breccia I rests on erosion surface B (37 m across, 27 m up).
-         9. I before E. Shale E rests on breccia I (24 m across, 38 m up).
-
-      """
-    expect printed("key easy-1 --given 0") == printed("key easy-1")
+    var lines: List<Str> = plain.split('\n').list()
+    lines.insert(5, "  Given on the sheet: D C G _ _ _ _ _ _")
+    expect printed("key easy-1 --given 3") == lines.join("\n")
   })
 }
 

@@ -1,4 +1,5 @@
 import ./clues { Clue }
+import ./helpers { code_of }
 import ./invent { Level }
 import ./puzzle { Code, Invention }
 import ./traces
@@ -26,8 +27,9 @@ test "the fullest sheet gives the rule about a fault's path, and still fits its 
 }
 
 test "the rules end with the ones about dips, and about what lies beside a fault" {
-  rules =
-    draw(Puzzle(Code { level: :easy, seed: 1 })).lines().filter_map(line => line.cut_text("• ").1)
+  // The marks on the last three rest on these rules.
+  code = each("easy-1", "easy-17", "medium-57", "medium-85")
+  rules = draw(Puzzle(code_of(code))).lines().filter_map(line => line.cut_text("• ").1)
   expect rules.last_items(2).join("\n") == """
     A layer dips like the one that it rests on, unless an erosion surface lies between them.</text>
     A layer that lies alongside a fault was cut by it. A fault shifts the path of any older fault that it crosses.</text>
