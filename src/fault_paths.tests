@@ -1,10 +1,12 @@
 import vectors { Vec2 }
 import ./clues { plain_facts, reading }
 import ./geometry { Span }
-import ./helpers { exposed }
+import ./helpers { code_of, exposed }
 import ./history { Event, Reach, world_left, world_right }
+import ./invent { Level }
 import ./labels { Label }
 import ./model { canyon_below, dike_from, fault_from, planed_to, tilt_by }
+import ./puzzle { Code, Invention, Puzzle, history_of }
 
 // The fault lifts the base of the top layer from 300 to 330 on its left.
 const faulted: List<Event> = [:deposit(100), :deposit(300), :deposit(500), fault_from(300, 200, 15)]
@@ -105,4 +107,80 @@ test "nor if one side has no room for a ring" {
   ]
   expect reading(buried_fault(400) + [:erosion(ground), canyon_below(400)]).contains("1<3")
     == (rim == 307)
+}
+
+// The rest check real cliffs against a slow model, which shares no code with fault_paths.stet.
+
+data Sighting { seam: Seam, at: Point }
+
+// Walks along each contact between two layers, and pairs each clear place with the next, whatever
+// is between them. Each has a little more room than a ring needs.
+fn strides(puzzle: Puzzle) -> List<(Sighting, Sighting)> {
+  var latest = Map<(Letter, Letter), Sighting>(), pairs = List<(Sighting, Sighting)>()
+  for seam in puzzle.face.seams.filter(each => puzzle.face.is_bedding(each)) {
+    for at in seam.segment.places(1.5) {
+      room = min(puzzle.face.room(at, other => other != seam), labels.clearance(puzzle.labels, at))
+      if room < 8.0 { continue }
+      if latest.get((seam.below, seam.above)) is some(last) {
+        pairs.push((last, Sighting { seam, at }))
+      }
+
+      latest[(seam.below, seam.above)] = Sighting { seam, at }
+    }
+  }
+
+  pairs
+}
+
+fn divides(line: Line, places: [Point]) -> Bool {
+  0 < places.count(at => at.y > line.point(at.x).y) < places.size
+}
+
+// Wherever a contact is seen across a fault's line, and no other fault interferes, the key has to
+// give the fault and both layers their true order.
+fn expect_faults_dated(code: Code) {
+  invention = Invention(code)
+  puzzle = invention.puzzle
+  (_, true_times) = history_of(invention)
+  (cliff, facts, pairs) = (puzzle.face, puzzle.facts(), strides(puzzle))
+  for label in puzzle.labels {
+    fault = label.letter
+    if cliff.kinds[fault] is not :fault { continue }
+    lettered = cliff.seams.first_where(seam => {
+      seam.surface == fault and seam.segment.distance(label.at) < 0.001
+    }) else panic("a letter is on its fault")
+
+    for (from, to) in pairs {
+      if not divides(lettered.segment.line, [from.at, to.at]) { continue }
+      is_in_doubt = cliff.seams.any(seam => {
+        other = seam.surface else return false
+        other != fault
+          and cliff.kinds[other] is :fault
+          and divides(seam.segment.line, [label.at, from.at, to.at])
+          and not [fault, from.seam.below].all(later => order.follows(facts, other, later))
+      })
+
+      if is_in_doubt { continue }
+      for layer in [from.seam.below, from.seam.above] {
+        expect order.follows(facts, layer, fault) == (true_times[layer] < true_times[fault])
+        expect order.follows(facts, fault, layer) == (true_times[fault] < true_times[layer])
+      }
+    }
+  }
+}
+
+test "no fault is left open that the layers date" (level: Level, seed: u64) {
+  set_time_limit(120s)
+  expect_faults_dated(Code { level, seed })
+}
+
+// Most faults touch every layer that dates them, so a few drawn cliffs can miss the other kind.
+test "nor is one on any of the first cliffs" {
+  set_time_limit(120s)
+  expect_faults_dated(Code { level: each(Level.all), seed: u64(each(0..40)) })
+}
+
+test "nor where a dike or a letter is in the way" {
+  code = each("medium-494870", "hard-1562", "hard-563955")
+  expect_faults_dated(code_of(code))
 }

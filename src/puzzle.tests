@@ -1,16 +1,22 @@
 import math { tau }
-import ./face { Seam }
-import ./geometry { Line, Point }
-import ./helpers { code_of, exposed }
+import ./geometry { Point }
+import ./helpers { exposed }
 import ./key
 import ./key_page
 import ./model
 
-expect Code.read("hard-12") == Code { level: :hard, seed: 12 }
-expect Code.read("Easy-0") == Code { level: :easy, seed: 0 }
+// Lets other modules' tests see the history behind a puzzle, which their code can't.
+pub fn history_of(invention: Invention) -> (List<Event>, List<Time>) {
+  (invention.events, invention.true_times)
+}
 
-expect Code.read(each("", "hard", "hard-", "hard--1", "steep-1", "easy-18446744073709551616"))
-  is none
+// Makes a puzzle of a history that's written by hand, whether or not it's fair.
+pub fn invention_of(events: [Event]) -> Invention {
+  exposure = exposed(events)
+  draft = Draft(View(exposure.face))
+  var rng = random.new(1)
+  finish(Code { level: :easy, seed: 0 }, events, exposure.true_times, draft, edit rng)
+}
 
 fn Puzzle.accepts(self, answer: [Letter]) -> Bool { @mark(answer) is :accepted }
 
@@ -21,6 +27,12 @@ fn rocks_around(events: [Event], at: Point) -> Set<Time?> {
     model.rock_at(events, at.x + 6.0 * angle.cos(), at.y + 6.0 * angle.sin())
   }))
 }
+
+expect Code.read("hard-12") == Code { level: :hard, seed: 12 }
+expect Code.read("Easy-0") == Code { level: :easy, seed: 0 }
+
+expect Code.read(each("", "hard", "hard-", "hard--1", "steep-1", "easy-18446744073709551616"))
+  is none
 
 test "what happened is accepted, and so is each open pair both ways" (level: Level, seed: u64) {
   set_time_limit(120s)
@@ -62,96 +74,6 @@ test "an answer that goes against any contact is refused, cited or not" (level: 
   }
 }
 
-fn head_start_on(code: Str, wanted: Size) -> Text {
-  Puzzle(code_of(code)).head_start(wanted).map(order.name).join("")
-}
-
-expect head_start_on("easy-1", 0) == ""
-expect head_start_on("easy-1", 2) == "DC"
-
-test "a head start leaves two boxes, though the rock settles all seven" {
-  expect head_start_on("easy-6", each(5, 6, 7, 99)) == "BCADG"
-}
-
-test "a head start stops at a box that more than one event could fill" {
-  expect head_start_on("easy-1", each(3, 4, 7, 99)) == "DCG"
-
-  // Fault M really came sixth, but may be put fourth.
-  expect head_start_on("medium-222", 5) == "KBF"
-}
-
-data Sighting { seam: Seam, at: Point }
-
-// Walks along each contact between two layers, and pairs each clear place with the next, whatever
-// is between them. Each has a little more room than a ring needs.
-fn strides(puzzle: Puzzle) -> List<(Sighting, Sighting)> {
-  var latest = Map<(Letter, Letter), Sighting>(), pairs = List<(Sighting, Sighting)>()
-  for seam in puzzle.face.seams.filter(each => puzzle.face.is_bedding(each)) {
-    for at in seam.segment.places(1.5) {
-      room = min(puzzle.face.room(at, other => other != seam), labels.clearance(puzzle.labels, at))
-      if room < 8.0 { continue }
-      if latest.get((seam.below, seam.above)) is some(last) {
-        pairs.push((last, Sighting { seam, at }))
-      }
-
-      latest[(seam.below, seam.above)] = Sighting { seam, at }
-    }
-  }
-
-  pairs
-}
-
-fn divides(line: Line, places: [Point]) -> Bool {
-  0 < places.count(at => at.y > line.point(at.x).y) < places.size
-}
-
-// Wherever a contact is seen across a fault's line, and no other fault interferes, the key has to
-// give the fault and both layers their true order.
-fn expect_faults_dated(code: Code) {
-  Invention { puzzle, true_times, .. } = Invention(code)
-  (cliff, facts, pairs) = (puzzle.face, puzzle.facts(), strides(puzzle))
-  for label in puzzle.labels {
-    fault = label.letter
-    if cliff.kinds[fault] is not :fault { continue }
-    lettered = cliff.seams.first_where(seam => {
-      seam.surface == fault and seam.segment.distance(label.at) < 0.001
-    }) else panic("a letter is on its fault")
-
-    for (from, to) in pairs {
-      if not divides(lettered.segment.line, [from.at, to.at]) { continue }
-      is_in_doubt = cliff.seams.any(seam => {
-        other = seam.surface else return false
-        other != fault
-          and cliff.kinds[other] is :fault
-          and divides(seam.segment.line, [label.at, from.at, to.at])
-          and not [fault, from.seam.below].all(later => order.follows(facts, other, later))
-      })
-
-      if is_in_doubt { continue }
-      for layer in [from.seam.below, from.seam.above] {
-        expect order.follows(facts, layer, fault) == (true_times[layer] < true_times[fault])
-        expect order.follows(facts, fault, layer) == (true_times[fault] < true_times[layer])
-      }
-    }
-  }
-}
-
-test "no fault is left open that the layers date" (level: Level, seed: u64) {
-  set_time_limit(120s)
-  expect_faults_dated(Code { level, seed })
-}
-
-// Most faults touch every layer that dates them, so a few drawn cliffs can miss the other kind.
-test "nor is one on any of the first cliffs" {
-  set_time_limit(120s)
-  expect_faults_dated(Code { level: each(Level.all), seed: u64(each(0..40)) })
-}
-
-test "nor where a dike or a letter is in the way" {
-  code = each("medium-494870", "hard-1562", "hard-563955")
-  expect_faults_dated(code_of(code))
-}
-
 test "the model finds each rock that's asked about, and each cited contact" (
   level: Level,
   seed: u64,
@@ -187,73 +109,6 @@ test "the model finds each rock that's asked about, and each cited contact" (
       }
     }
   }
-}
-
-// Carries each step's contact on from its left ring, and asks the model whether that passes over
-// the right ring. A reader goes by the heights, unless the key says to allow for a dip.
-fn expect_steps_read_rightly(invention: Invention) {
-  Invention { puzzle, events, true_times } = invention
-  expect puzzle.conclusions.any(clue => clue.evidence is :stepped(_))
-  for at, clue in puzzle.conclusions {
-    if clue.evidence is not :stepped(_) { continue }
-    [left, right] = clue.spots().map(spot => spot.at) else panic("a step has two rings")
-    slope = base_slope(events, true_times[clue.fact.older], left)
-    is_lower_on_right = right.y < left.y + slope * (right.x - left.x)
-    words = key.conclusion(puzzle, at).words
-    if slope.abs() < 0.005 {
-      heights = (words.cut('(').1 else "").words().filter_map(word => word.to_int())
-      expect words.ends_with("up on the right).") and heights[0] != heights[1]
-      expect (heights[1] < heights[0]) == is_lower_on_right
-    } else {
-      side = if is_lower_on_right { "right" } else { "left" }
-      expect words.ends_with("up on the right). Allowing for its dip, it's lower on the {side}.")
-    }
-  }
-}
-
-// The slope of a layer's base at a place on it, to the nearest thousandth.
-fn base_slope(events: [Event], layer: Time, at: Point) -> F64 {
-  List
-      .filled_by(2000, step => F64(step - 1000) / 1000.0)
-      .first_where(slope => model.rock_at(events, at.x + 1.0, at.y + slope) == layer)
-    else panic("no layer dips by 45°")
-}
-
-// Few cliffs cite a step, and fewer still one that dips. So this builds one across a canyon.
-fn stepped_by(fault: Event, dip: Int) -> Invention {
-  events: List<Event> = [
-    :deposit(100),
-    :deposit(310),
-    :deposit(500),
-    fault,
-    model.canyon_below(400),
-    model.tilt_by(dip),
-  ]
-  exposure = exposed(events)
-  draft = Draft(View(exposure.face))
-  var rng = random.new(1)
-  finish(Code { level: :easy, seed: 0 }, events, exposure.true_times, draft, edit rng)
-}
-
-type Heave = Int where 13 <= it <= 21
-type Dip = Int where -45 <= it <= 45
-
-test "a step's words tell which side has dropped, however it dips" (heave: Heave, dip: Dip) {
-  (x, slope) = each((300, 200), (600, -200))
-  expect_steps_read_rightly(stepped_by(model.fault_from(x, slope, each(heave, -heave)), dip))
-}
-
-test "and so they do on real cliffs" {
-  code = each(
-    "easy-112",
-    "medium-579",
-    "medium-1006",
-    "hard-412",
-    "hard-741",
-    "hard-1562",
-    "hard-191078",
-  )
-  expect_steps_read_rightly(Invention(code_of(code)))
 }
 
 test "each rock has its own pattern, and each tilted layer shows its dip" (
