@@ -24,7 +24,7 @@ test "a cut that ends at a fault isn't ordered unless its other half shows" {
   expect reading([:deposit(600), first, fault_from(560, -200, -30), planed_to(300)]) == "0<1 0<2"
 }
 
-test "nor is a dike that ends against another dike" {
+test "a dike that ends against another dike isn't ordered" {
   expect reading([:deposit(280), dike_from(300, 200), dike_from(550, -200)]) == "0<1 0<2"
 }
 

@@ -7,7 +7,7 @@ test "a layer that has eroded away gets no letter" {
   expect seen([:deposit(100), :deposit(200), planed_to(100), :deposit(300)]) == [0, 2, 3]
 }
 
-test "nor does one that went in two bites, or whose place was later cut through" {
+test "a layer gets no letter if it eroded in two bites, or its place was later cut through" {
   tipped: List<Event> = [:deposit(100), :deposit(130), tilt_by(10), planed_to(100)]
   expect seen(tipped) == [0, 1, 2]
   expect seen(tipped + [planed_to(60), :deposit(300)]) == [0, 2, 4, 5]
@@ -16,7 +16,7 @@ test "nor does one that went in two bites, or whose place was later cut through"
   expect seen([:deposit(100), :deposit(200), planed_to(100), :deposit(300), cut]) == [0, 2, 3, 4]
 }
 
-test "nor does a layer that's still buried, a fault out of view or today's ground" {
+test "a layer that's still buried, a fault out of view and today's ground get no letter" {
   expect seen([:deposit(0), :deposit(200), fault_from(1500, 200, -10), planed_to(150)]) == [1]
 }
 

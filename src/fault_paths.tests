@@ -38,7 +38,7 @@ test "an unbroken contact dates a fault if there's room for a ring where they cr
   expect reading(buried_fault(306)) == "0<1 0<2 1<5 2<3 3<5"
 }
 
-test "but not if another fault could have moved the path on its way there" {
+test "an unbroken contact doesn't date a fault whose path another could have moved" {
   expect reading(buried_fault(400) + [fault_from(570, -200, 10)]) == "0<1 0<2 1<5 2<3 3<4 4<5 4<6"
   expect reading(buried_fault(400) + [fault_from(650, -200, 10)]) == "0<1 0<2 1<3 2<3 3<4 4<5 4<6"
 }
@@ -85,7 +85,7 @@ test "a contact that stays in line dates a fault, whatever is in the way" (
 }
 
 // The faults lean together and drop both rims of the canyon by as much, so the rims stay in line.
-test "but not if a second fault could have undone the step" {
+test "an in-line contact doesn't date a fault whose step another could have undone" {
   faults: List<Event> = [fault_from(280, 200, -15), fault_from(620, -200, 15)]
   expect reading([:deposit(100), :deposit(330), :deposit(500)] + faults + [canyon_below(400)])
     == "0<1 1<2 1<3 1<4"
@@ -93,13 +93,13 @@ test "but not if a second fault could have undone the step" {
 
 // The first fault's line passes left of the canyon, but the second has carried its top half into
 // it.
-test "nor if that fault could have been moved in between, out of sight" {
+test "an in-line contact doesn't date a fault that could have moved another in between, unseen" {
   faults: List<Event> = [fault_from(685, -100, -30), fault_from(385, 300, 10)]
   expect reading([:deposit(100), :deposit(305), :deposit(500)] + faults + [canyon_below(360)])
     == "0<1 1<2 1<3 1<4"
 }
 
-test "nor if one side has no room for a ring" {
+test "an in-line contact doesn't date a fault if one side has no room for a ring" {
   rim = each(306, 307)
   ground: List<Reach> = [
     Reach { span: Span(world_left, 450), line: Line.level(400) },
@@ -175,12 +175,12 @@ test "no fault is left open that the layers date" (level: Level, seed: u64) {
 }
 
 // Most faults touch every layer that dates them, so a few drawn cliffs can miss the other kind.
-test "nor is one on any of the first cliffs" {
+test "no fault is left open that the layers date, on any of the first cliffs" {
   set_time_limit(120s)
   expect_faults_dated(Code { level: each(Level.all), seed: u64(each(0..40)) })
 }
 
-test "nor where a dike or a letter is in the way" {
+test "no fault is left open just because a dike or a letter is on its path" {
   code = each("medium-494870", "hard-1562", "hard-563955")
   expect_faults_dated(code_of(code))
 }

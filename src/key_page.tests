@@ -42,7 +42,7 @@ test "no number covers a letter, a ring or another number on a crowded key" {
 type Inset = Int where 7 <= it <= 70
 type Huddle = List<(Inset, Inset)> where it.size <= 5
 
-test "nor does one where rings and letters are packed into a corner" (
+test "no number covers anything where rings and letters are packed into a corner" (
   some_rings: Huddle,
   some_letters: Huddle,
 ) {

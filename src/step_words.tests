@@ -57,7 +57,7 @@ test "a step's words tell which side has dropped, however it dips" (heave: Heave
   expect_steps_read_rightly(stepped_by(model.fault_from(x, slope, each(heave, -heave)), dip))
 }
 
-test "and so they do on real cliffs" {
+test "a step's words tell which side has dropped on real cliffs" {
   code = each(
     "easy-112",
     "medium-579",

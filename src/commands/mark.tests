@@ -47,7 +47,7 @@ test "a wrong answer is told why" with scenarios {
   })
 }
 
-test "a wrong letter is reported ahead of any other mistake" with scenarios {
+test "a refusal names the letter that's unknown, left out or repeated" with scenarios {
   with_tool(() => {
     expect refusal("easy-6", "BCADGEZ") == "Not accepted: this cliff has no Z.\n"
     expect refusal("easy-6", "CBAGEF") == "Not accepted: erosion surface D is left out.\n"
