@@ -3,6 +3,7 @@ import markup
 import math { tau }
 import vectors { Vec2 }
 import unicode/wrapping
+import ./clues
 import ./face
 import ./geometry { Point }
 import ./key
@@ -12,7 +13,8 @@ import ./svg
 import ./labels
 
 const red = "#b3141c"
-const ring_radius = 7.0
+const ring_radius = clues.least_room  // So the ring around a plain contact holds nothing else.
+const tag_radius = 9.0
 const row_height = 21
 const characters_per_row = 118.0
 
@@ -37,7 +39,8 @@ pub fn draw(invention: Invention, given: Size = 0) -> Text {
     for paragraph in section.paragraphs {
       var x = left
       if paragraph.number is some(number) {
-        parts.push(svg.moved(svg.point(left + 9, y + row_height - 5), tag(number)))
+        middle = Vec2 { x: F64(left) + tag_radius, y: F64(y + row_height - 5) }
+        parts.push(svg.moved(middle, tag(number)))
         x += 26
       }
 
@@ -69,8 +72,8 @@ fn tag_places(made: Puzzle) -> List<Point> {
 // A number's place, and the contact that its leader runs to.
 data Callout { spot: Point, at: Point }
 
-// This is a letter's radius and a number's. Rings and numbers are smaller than letters.
-const least_gap = labels.radius + 9.0
+// This clears a ring or another number too, since those are smaller than letters.
+const least_gap = labels.radius + tag_radius
 
 // Puts each number where it covers nothing. Of such places it prefers one whose leader crosses
 // nothing, then the closest, and then the side that's farthest from everything else.
@@ -133,7 +136,7 @@ fn ring(contact: Point, tagged: Point) -> Html {
 
 fn tag(number: Int) -> Html {
   """
-    <circle r="9" fill="{red}" stroke="#fff"/>
+    <circle r="{svg.number(tag_radius)}" fill="{red}" stroke="#fff"/>
     <text y="4" text-anchor="middle" font-size="11" font-weight="bold" fill="#fff">{number}</text>
     """
 }

@@ -4,6 +4,7 @@ import math { tau }
 import vectors { Vec2 }
 import ./face { Face, Kind, Segment }
 import ./geometry { Point, Trapezoid }
+import ./labels
 import ./order { Letter }
 import ./puzzle { Puzzle }
 import ./rocks { Rock, tile_size }
@@ -140,6 +141,9 @@ pub fn swatch(letter: Letter, kind: Kind) -> Html {
 // A rock's letter is in a circle, and any other event's is in a dark square.
 pub fn badge(letter: Letter, kind: Kind) -> Html {
   name: Html = "<text y='5' text-anchor='middle' font-weight='bold'>{order.name(letter)}</text>"
-  if kind is :layer | :dike { return "<circle r='10' fill='#fff' stroke='#1d1a17'/>{name}" }
+  if kind is :layer | :dike {
+    return "<circle r='{svg.number(labels.radius)}' fill='#fff' stroke='#1d1a17'/>{name}"
+  }
+
   "<rect x='-9' y='-9' width='18' height='18' rx='4' stroke='#fff'/><g fill='#fff'>{name}</g>"
 }
