@@ -6,7 +6,7 @@
 import ./clues { Clue, Spot, Step, least_room }
 import ./draft { Draft }
 import ./face { Seam }
-import ./geometry { Line, Point }
+import ./geometry { Line, Point, whole_meters }
 import ./order { Fact, Letter }
 import ./traces { Trace, touching }
 import ./view { View }
@@ -106,7 +106,7 @@ fn Survey.spots_across(self, left: Seam, right: Seam) -> (Spot, Spot)? {
   rights = @plain_spots([right], right.segment.start())
   for a in lefts {
     for b in rights {
-      if (a.at.y / 10.0).round() != (b.at.y / 10.0).round() { return (a, b) }
+      if whole_meters(a.at.y) != whole_meters(b.at.y) { return (a, b) }
     }
   }
 

@@ -12,6 +12,18 @@ pub fn distance_to_stroke(at: Point, start: Point, end: Point) -> F64 {
   (offset - along.scale((offset.dot(along) / along.length_squared()).clamp(0.0, 1.0))).length()
 }
 
+// The distance to the nearest of some things, which is infinite if there are none.
+pub fn least_distance<T>(things: [T], distance: fn(T) -> F64) -> F64 {
+  var nearest = F64.infinity()
+  for thing in things { nearest = min(nearest, distance(thing)) }
+  nearest
+}
+
+// A length as the key gives it.
+pub fn whole_meters(decimeters: F64) -> Int {
+  (decimeters / 10.0).round().to_int() else panic("a place on the picture is finite")
+}
+
 pub const millimeters_per_decimeter = 100
 
 // This is kept in lowest terms, so that `==` compares values.

@@ -12,6 +12,8 @@ expect Fraction(1, 3).is_less(Fraction(1, 2)) and not whole(1).is_less(whole(1))
 expect Span(0, 5).overlap(Span(3, 9)) == Span(3, 5)
 expect Span(0, 5).overlap(Span(5, 9)) is none
 
+expect [4.99, 5.0, 14.99, 25.0].map(whole_meters) == [0, 1, 1, 3]
+
 test "a cut loses no rock, and leaves each part on its own side" (
   x: Small,
   y: Small,

@@ -102,7 +102,7 @@ fn position(clue: Clue) -> Text {
 
 fn across_and_up(at: Point) -> Text { "{meters(at.x)} across, {meters(at.y)} up" }
 
-fn meters(decimeters: F64) -> Text { "{(decimeters / 10.0).to_fixed(0)} m" }
+fn meters(decimeters: F64) -> Text { "{geometry.whole_meters(decimeters)} m" }
 
 fn sentence(words: Str) -> Text { "{words[..1].upper_ascii()}{words[1..]}." }
 

@@ -119,9 +119,7 @@ fn Callout.crosses(self, mark: Point) -> Bool {
 }
 
 fn gap(at: Point, taken: [Point]) -> F64 {
-  var nearest = F64.infinity()
-  for other in taken { nearest = min(nearest, (other - at).length()) }
-  nearest
+  geometry.least_distance(taken, other => (other - at).length())
 }
 
 // How far a place is inside the sides and the bottom of the frame.

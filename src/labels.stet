@@ -26,9 +26,7 @@ pub fn place(face: Face) -> List<Label> {
 
 // The distance from a place to the edge of the nearest label.
 pub fn clearance(labels: [Label], at: Point) -> F64 {
-  var nearest = F64.infinity()
-  for label in labels { nearest = min(nearest, (label.at - at).length()) }
-  nearest - radius
+  geometry.least_distance(labels, label => (label.at - at).length()) - radius
 }
 
 // Returns the place with the most room, if that's at least `needed`.

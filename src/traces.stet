@@ -24,9 +24,7 @@ pub fn Trace.distance_to_end(self, at: Point) -> F64 {
 }
 
 pub fn Trace.distance(self, at: Point) -> F64 {
-  var nearest = F64.infinity()
-  for seam in @seams { nearest = min(nearest, seam.segment.distance(at)) }
-  nearest
+  geometry.least_distance(@seams, seam => seam.segment.distance(at))
 }
 
 // Whether the line carries on both ways from a place.
