@@ -74,16 +74,27 @@ fn Columns.student(self, cells: [Text]) -> Student {
 }
 
 fn parse_paper(code_cell: Str, answer_cell: Str) -> Paper? {
-  is_absent = answer_cell.equals_no_case_ascii("absent")
-  if code_cell.is_empty() and (answer_cell.is_empty() or is_absent) { return none }
-
-  answer = marking.parse(answer_cell)
-    else fail BadRow { reason: "the answer must be a list of letters, such as C A B" }
-  if code_cell.is_empty() {
-    fail BadRow { reason: "the code is missing beside an answer" }
+  match (parse_answer(answer_cell), parse_code(code_cell)) {
+    (:absent, _) | (:blank, none) => none
+    (:blank, some(code)) => Paper { code, answer: [] }
+    (:letters(answer), some(code)) => Paper { code, answer }
+    (:letters(_), none) => fail BadRow { reason: "the code is missing beside an answer" }
   }
+}
 
-  code = Code.read(code_cell)
-    else fail BadRow { reason: "the code must be a sheet's code, such as medium-4711" }
-  if is_absent { none } else { Paper { code, answer } }
+type Answer = blank | absent | letters(List<Letter>)
+
+fn parse_answer(cell: Str) -> Answer {
+  if cell.is_empty() { return :blank }
+  if cell.equals_no_case_ascii("absent") { return :absent }
+  letters = marking.parse(cell)
+    else fail BadRow { reason: "the answer must be a list of letters, such as C A B" }
+  :letters(letters)
+}
+
+// Returns none for a blank cell.
+fn parse_code(cell: Str) -> Code? {
+  if cell.is_empty() { return none }
+  code = Code.read(cell) else fail BadRow { reason: "the code {Code.misfit}" }
+  code
 }

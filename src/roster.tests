@@ -30,7 +30,7 @@ test "the word absent is no paper, in any case, with or without a code" (capital
   expect parse("name,code,answer\nAnn,{code},{cell}\n") == [Student { name: "Ann", paper: none }]
 }
 
-test "with anything more in its cell, it's an answer" (capitals: [Bool; 6]) {
+test "the word absent is an answer if its cell has anything more" (capitals: [Bool; 6]) {
   var cell = spelled_absent(capitals)
   cell.insert(each(0..7), each("-", ";", "c", " d "))
   expect parse("name,code,answer\nAnn,easy-1,{cell}\n")[0].paper is not none
@@ -88,6 +88,9 @@ test "every bad row is reported, by the number that a spreadsheet gives it" {
 
 expect complaints("name,code,answer\nAnn,eazy-1,absent\n")
   == ["row 2: the code must be a sheet's code, such as medium-4711"]
+
+expect complaints("name,code,answer\nAnn,{each("", "eazy-1")},C4B\n")
+  == ["row 2: the answer must be a list of letters, such as C A B"]
 
 expect complaints("\n\nname,code,answer\n,easy-1,\n") == ["row 4: the name is blank"]
 
