@@ -1,6 +1,6 @@
 // The words of the teacher's key.
 import unicode/wrapping
-import ./clues { Clue }
+import ./clues { Clue, Step }
 import ./geometry { Point }
 import ./marking { Verdict }
 import ./order { Letter }
@@ -54,29 +54,43 @@ fn open_pairs(made: Puzzle) -> List<Paragraph> {
 pub fn conclusion(made: Puzzle, at: Size) -> Paragraph {
   clue = made.conclusions[at]
   (older, younger) = (order.name(clue.fact.older), order.name(clue.fact.younger))
-  var reason = sentence("{contact(made, clue)} ({position(clue)})")
-  if clue.evidence is :stepped(step) and step.dips {
-    side = if step.is_lower_on_right { "right" } else { "left" }
-    reason += " Allowing for its dip, it's lower on the {side}."
-  }
-
-  Paragraph { number: at + 1, words: "{older} before {younger}. {reason}" }
+  Paragraph { number: at + 1, words: "{older} before {younger}. {reason(made, clue)}" }
 }
 
-fn contact(made: Puzzle, clue: Clue) -> Text {
+// Says what the contact shows, and where to find it.
+fn reason(made: Puzzle, clue: Clue) -> Text {
   (older, younger) = (noun(made, clue.fact.older), noun(made, clue.fact.younger))
+  at = clue.spot.at
   match clue.evidence {
-    :rests_on => "{younger} rests on {older}"
-    :cuts => "{younger} cuts {older}"
-    :stops_at => "{older} is cut off by {younger}"
-    :tipped(like) if like == clue.fact.older => "the base of {older} is no longer level"
-    :tipped(like) => "the base of {older} dips just as {noun(made, like)} does"
-    :bevels(below, above) =>
-      "{younger} cuts tilted {noun(made, below)}, and {noun(made, above)} above it lacks that dip"
-    :stepped(_) => "the base of {older} is stepped across {younger}"
-    :unbroken => "the top of {younger} runs unbroken across the path of {older}"
-    :in_line(_, _) => "the top of {younger} stays in line across the path of {older}"
+    :rests_on => seen_at(at, "{younger} rests on {older}")
+    :cuts => seen_at(at, "{younger} cuts {older}")
+    :stops_at => seen_at(at, "{older} is cut off by {younger}")
+    :tipped(like) if like == clue.fact.older =>
+      seen_at(at, "the base of {older} is no longer level")
+    :tipped(like) => seen_at(at, "the base of {older} dips just as {noun(made, like)} does")
+    :bevels(below, above) => {
+      (tilted, cover) = (noun(made, below), noun(made, above))
+      seen_at(at, "{younger} cuts tilted {tilted}, and {cover} above it lacks that dip")
+    }
+    :stepped(step) => step_reason(older, younger, at, step)
+    :unbroken => seen_at(at, "the top of {younger} runs unbroken across the path of {older}")
+    :in_line(_, crossing) =>
+      seen_at(crossing, "the top of {younger} stays in line across the path of {older}")
   }
+}
+
+fn seen_at(at: Point, words: Str) -> Text {
+  sentence("{words} ({meters(at.x)} across, {meters(at.y)} up)")
+}
+
+// Where the contact dips, the two heights alone could point the wrong way.
+fn step_reason(layer: Str, fault: Str, left: Point, step: Step) -> Text {
+  heights = "{meters(left.y)} up on the left, {meters(step.right.at.y)} up on the right"
+  words = sentence("the base of {layer} is stepped across {fault} ({heights})")
+  if not step.dips { return words }
+
+  side = if step.is_lower_on_right { "right" } else { "left" }
+  "{words} Allowing for its dip, it's lower on the {side}."
 }
 
 fn noun(made: Puzzle, letter: Letter) -> Text {
@@ -90,17 +104,6 @@ fn noun(made: Puzzle, letter: Letter) -> Text {
 
   "{kind} {order.name(letter)}"
 }
-
-fn position(clue: Clue) -> Text {
-  at = clue.spot.at
-  match clue.evidence {
-    :stepped(step) => "{meters(at.y)} up on the left, {meters(step.right.at.y)} up on the right"
-    :in_line(_, crossing) => across_and_up(crossing)
-    else => across_and_up(at)
-  }
-}
-
-fn across_and_up(at: Point) -> Text { "{meters(at.x)} across, {meters(at.y)} up" }
 
 fn meters(decimeters: F64) -> Text { "{geometry.whole_meters(decimeters)} m" }
 
