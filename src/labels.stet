@@ -29,12 +29,6 @@ pub fn clearance(labels: [Label], at: Point) -> F64 {
   geometry.least_distance(labels, label => (label.at - at).length()) - radius
 }
 
-// Returns the place with the most room, if that's at least `needed`.
-pub fn roomiest(places: [Point], needed: F64, room: fn(Point) -> F64) -> Point? {
-  best = try places.max_by(room)
-  if room(best) >= needed { best } else { none }
-}
-
 // A label may cover bedding, but no other line, and not the ends of its own, which are evidence.
 fn place_on(line: Trace, face: Face, labels: [Label]) -> Point? {
   places = line.seams.flat_map(seam => seam.segment.places(8.0)).filter(at => {
@@ -48,9 +42,12 @@ fn place_on(line: Trace, face: Face, labels: [Label]) -> Point? {
 }
 
 fn place_in(body: Body, face: Face, labels: [Label]) -> Point? {
-  roomiest(midline(body), radius + 1.0, at => {
-    min(face.room(at, seam => seam.touches(body.rock)), clearance(labels, at) - 4.0)
-  })
+  best = try midline(body).max_by(at => room_in(body, face, labels, at))
+  if room_in(body, face, labels, best) >= radius + 1.0 { best } else { none }
+}
+
+fn room_in(body: Body, face: Face, labels: [Label], at: Point) -> F64 {
+  min(face.room(at, seam => seam.touches(body.rock)), clearance(labels, at) - 4.0)
 }
 
 // Returns places that are halfway between the bottom and the top of the body.
