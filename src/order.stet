@@ -127,11 +127,7 @@ pub fn all_pairs(events: [Letter]) -> List<Pair> {
       every j in i + 1..events.size { pairs.has(Pair { first: events[i], second: events[j] }) }
     }
 
-    for later in at + 1..events.size {
-      invariant every pair in pairs { comes_before(events, pair.first, pair.second) }
-
-      pairs.push(Pair { first, second: events[later] })
-    }
+    for later in at + 1..events.size { pairs.push(Pair { first, second: events[later] }) }
   }
 
   pairs

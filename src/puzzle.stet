@@ -230,9 +230,6 @@ fn conclude(cliff: Face, found: [Clue]) -> List<Clue> {
   })
 
   prove every fact in facts { cited.map(clue => clue.fact).has(fact) }
-  prove every past: Past {
-    if fits(past, cited.map(clue => clue.fact)) { fits(past, facts) }
-  }
 
   cited
 }

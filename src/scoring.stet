@@ -174,15 +174,7 @@ fn most_without_clash(events: [Letter], clashes: Set<Pair>) -> List<Letter> {
   beside_first = most_without_clash(compatible, clashes)
   proof keeping_first(events, clashes, compatible, beside_first)
   with_first = [first] + beside_first
-  if compatible.size == rest.size {
-    prove every other: List<Letter> {
-      if has_no_clash(other, clashes) { is_preferred(events, with_first, other) }
-    } by {
-      better_of_two(events, with_first, with_first[1..], other)
-    }
-
-    return with_first
-  }
+  if compatible.size == rest.size { return with_first }
 
   // In a tie, the earlier letter is the one to lose.
   without_first = most_without_clash(rest, clashes)

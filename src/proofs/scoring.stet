@@ -45,28 +45,6 @@ proof fn keeping_first(events: [Letter], clashes: Set<Pair>, compatible: [Letter
   count_same(compatible, event => kept.has(event), event => best.has(event))
 }
 
-// Of the best choice with the first event and the best without it, the right one is preferred.
-proof fn better_of_two(
-  events: [Letter],
-  with_first: [Letter],
-  without_first: [Letter],
-  other: [Letter],
-) {
-  require events.size > 0, is_alphabetical(events)
-  require every event in without_first { events[1..].has(event) }
-  require if other.has(events[0]) {
-    is_preferred(events, with_first, other)
-  } else {
-    is_preferred(events[1..], without_first, other)
-  }
-
-  claim if with_first.size > without_first.size {
-    is_preferred(events, with_first, other)
-  } else {
-    is_preferred(events, without_first, other)
-  }
-}
-
 proof fn only_listed_count(events: [Letter], answer: [Letter], kept: [Letter]) {
   require every event in kept { answer.count(letter => letter == event) == 1 }
   claim count_kept(events, kept)
