@@ -3,18 +3,13 @@
 
 An argument sets how many seeds to try at each level.
 """
-import os
 import re
-import subprocess
 import sys
 from concurrent.futures import ProcessPoolExecutor
 from xml.etree import ElementTree
 
 from cliff import SVG
-
-
-def canyon(*words):
-    return subprocess.check_output([os.environ["PROGRAM"], *map(str, words)], text=True)
+from program import canyon
 
 
 def take_letter(row, box):

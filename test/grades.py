@@ -7,11 +7,8 @@ import itertools
 import os
 import random
 import re
-import subprocess
 
-
-def canyon(*args):
-    return subprocess.check_output([os.environ["PROGRAM"], *args], text=True)
+from program import canyon
 
 
 def processor_seconds():

@@ -6,9 +6,7 @@ over the range that `new` picks from, and the cliffs in RARE.
 """
 import cmath
 import math
-import os
 import re
-import subprocess
 import sys
 from concurrent.futures import ProcessPoolExecutor
 from itertools import combinations
@@ -17,6 +15,7 @@ from xml.etree import ElementTree
 import orders
 from cliff import BLUR, RING_RADIUS, SVG, Cliff, Segment
 from cliff import are_parallel, degrees_between, marks, right_of
+from program import canyon
 
 # Paths date a fault on these,
 RARE = ["medium-132", "medium-302", "medium-579", "hard-261", "hard-412", "hard-741", "hard-846"]
@@ -267,8 +266,7 @@ def picture_in(file):
 
 def check(code):
     level, seed = code.split("-")
-    command = [os.environ["PROGRAM"], "new", ".", "--level", level, "--seed", seed]
-    subprocess.run(command, check=True, stdout=subprocess.DEVNULL)
+    canyon("new", ".", "--level", level, "--seed", seed)
     key = ElementTree.parse(f"{code}-key.svg")
     words = " ".join(text.text for text in key.findall(SVG + "text"))
     conclusions = re.findall(r"(\w) before (\w)\. (.*?) \((.*?)\)\.(.*?)(?= \w before|$)", words)
