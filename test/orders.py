@@ -135,7 +135,7 @@ def are_in_line(a, b):
     return a.rocks == b.rocks and abs(long.rise_to(short.start)) < 1
 
 
-def stays_in_line(cliff, line, edge, crossing, known):
+def lines_up_across(cliff, line, edge, crossing, known):
     """Whether a contact is plain and in line on both sides, with no other fault in between."""
     for other in {fault for fault, _ in faults(cliff) if (fault, edge.above) not in known}:
         paths = [piece for fault, piece in faults(cliff) if fault == other]
@@ -164,7 +164,7 @@ def crossings(cliff, known):
                 and not could_have_moved(cliff, line, at, known)
                 and (
                     (edge.distance(at) < BLUR and is_plain(cliff, at, edge))
-                    or (edge.length > RING_RADIUS and stays_in_line(cliff, line, edge, at, known))
+                    or (edge.length > RING_RADIUS and lines_up_across(cliff, line, edge, at, known))
                 )
             ):
                 yield fault, edge.below

@@ -9,6 +9,7 @@ import math
 import re
 import sys
 from concurrent.futures import ProcessPoolExecutor
+from contextlib import contextmanager
 from itertools import combinations
 from xml.etree import ElementTree
 
@@ -58,18 +59,17 @@ def dip_of(cliff, layer):
     return longest
 
 
-def check_position(position, rings):
-    if len(rings) == 2:
-        words = r"(\d+) m up on the left, (\d+) m up on the right"
-        lengths = [ring.imag for ring in rings]
-    else:
-        [ring] = rings
-        words, lengths = r"(\d+) m across, (\d+) m up", [ring.real, ring.imag]
+def check_lengths(position, words, lengths):
     for meters, length in zip(re.fullmatch(words, position).groups(), lengths):
         assert abs(10 * int(meters) - length) < 5.1
 
 
-def rests_on(cliff, older, younger, ring):
+def check_place(position, at):
+    check_lengths(position, r"(\d+) m across, (\d+) m up", [at.real, at.imag])
+
+
+def rests_on(cliff, older, younger, position, ring):
+    check_place(position, ring)
     edge = edge_in(cliff, ring)
     assert cliff.kinds[younger] == "layer" and edge.above == younger
     if cliff.kinds[older] == "erosion surface":
@@ -78,7 +78,8 @@ def rests_on(cliff, older, younger, ring):
         assert cliff.is_bedding(edge) and edge.below == older
 
 
-def cuts(cliff, older, younger, ring):
+def cuts(cliff, older, younger, position, ring):
+    check_place(position, ring)
     edge = edge_in(cliff, ring)
     [line] = [line for line in cliff.lines_of(younger) if edge in line.edges]
     assert older in edge.rocks
@@ -95,7 +96,8 @@ def cuts(cliff, older, younger, ring):
         assert abs(line.chord.degrees - cliff.pattern_dips[older]) > LEAST_DEGREES
 
 
-def is_cut_off(cliff, older, younger, ring):
+def is_cut_off(cliff, older, younger, position, ring):
+    check_place(position, ring)
     assert cliff.room(ring) > RING_RADIUS - BLUR
     assert any(abs(end - ring) < BLUR for line in cliff.lines_of(older) for end in line.ends)
     through = max(cliff.lines_of(younger), key=lambda line: line.reach_past(ring))
@@ -107,14 +109,16 @@ def is_cut_off(cliff, older, younger, ring):
         assert min(sides) < -1 and max(sides) > 1
 
 
-def is_tipped(cliff, older, younger, ring, like=None):
+def is_tipped(cliff, older, younger, position, ring, like=None):
+    check_place(position, ring)
     base, named = edge_in(cliff, ring), cliff.titles[younger]
     assert cliff.kinds[younger] == "tilting" and named == (like or older)
     assert cliff.is_bedding(base) and base.above == older
     assert abs(base.degrees) > LEAST_DEGREES and are_parallel(base, dip_of(cliff, named))
 
 
-def bevels(cliff, older, younger, ring, below, above):
+def bevels(cliff, older, younger, position, ring, below, above):
+    check_place(position, ring)
     edge, dip = edge_in(cliff, ring), dip_of(cliff, below)
     assert cliff.kinds[older] == "tilting" and cliff.kinds[younger] == "erosion surface"
     assert edge.line.letter == younger and edge.rocks == [below, above]
@@ -123,7 +127,9 @@ def bevels(cliff, older, younger, ring, below, above):
     assert degrees_between(dip, dip_of(cliff, above)) > LEAST_DEGREES
 
 
-def is_stepped(cliff, older, younger, *rings):
+def is_stepped(cliff, older, younger, position, *rings):
+    heights = [ring.imag for ring in rings]
+    check_lengths(position, r"(\d+) m up on the left, (\d+) m up on the right", heights)
     left, right = (edge_in(cliff, ring) for ring in rings)
     assert cliff.is_bedding(left) and cliff.is_bedding(right)
     assert left.rocks == right.rocks and left.above == older
@@ -136,7 +142,8 @@ def is_stepped(cliff, older, younger, *rings):
     )
 
 
-def runs_unbroken(cliff, older, younger, ring):
+def runs_unbroken(cliff, older, younger, position, ring):
+    check_place(position, ring)
     edge = edge_in(cliff, ring)
     assert cliff.is_bedding(edge) and edge.below == younger
     assert min(abs(end - ring) for end in [edge.start, edge.end]) > RING_RADIUS - BLUR
@@ -149,8 +156,7 @@ def runs_unbroken(cliff, older, younger, ring):
     )
 
 
-def stays_in_line(cliff, older, younger, *rings):
-    """Returns the crossing, whose position the key gives in place of the rings'."""
+def stays_in_line(cliff, older, younger, position, *rings):
     left, right = (edge_in(cliff, ring) for ring in rings)
     known = orders.shown(cliff)
     assert cliff.is_bedding(left) and cliff.is_bedding(right) and left.below == younger
@@ -164,9 +170,9 @@ def stays_in_line(cliff, older, younger, *rings):
         and (at := orders.path_meets(fault, Segment(*rings)))
         and not orders.could_have_moved(cliff, fault, at, known)
     ]
+    check_place(position, crossing)
     # Otherwise the key would say that it runs unbroken.
     assert left.distance(crossing) > BLUR or not orders.is_plain(cliff, crossing, left)
-    return [crossing]
 
 
 REASONS = {
@@ -194,7 +200,7 @@ def check_reason(cliff, older, younger, reason, position, rings):
         for words, check_picture in REASONS.items()
         if (found := re.fullmatch(words.format(**nouns), reason[0].lower() + reason[1:]))
     ]
-    check_position(position, check_picture(cliff, older, younger, *rings, *layers) or rings)
+    check_picture(cliff, older, younger, position, *rings, *layers)
 
 
 def check_remark(cliff, reason, remark, rings):
@@ -240,9 +246,9 @@ def check_answers(cliff, words, conclusions):
     missed = {order for order in orders.shown(cliff) - settled if set(order) <= set(cliff.kinds)}
     assert not missed, missed
 
-    sample = re.search(r"oldest first (.*?) Any order", words)[1].split()
-    assert sorted(sample) == sorted(cliff.kinds)
-    assert settled <= set(combinations(sample, 2))
+    right_answer = re.search(r"oldest first (.*?) Any order", words)[1].split()
+    assert sorted(right_answer) == sorted(cliff.kinds)
+    assert settled <= set(combinations(right_answer, 2))
 
     listing = re.search(r"Either order is right (.*) What the contacts show", words)[1]
     listed = [
@@ -264,6 +270,15 @@ def picture_in(file):
         return re.search(r"<defs>.*?(?=<text x=|<g fill='none')", page.read(), re.DOTALL)[0]
 
 
+@contextmanager
+def checking(code, label):
+    """Says which cliff, and which part of its key, a failure is about."""
+    try:
+        yield
+    except Exception as error:
+        raise AssertionError(f"{code}: {label}") from error
+
+
 def check(code):
     level, seed = code.split("-")
     canyon("new", ".", "--level", level, "--seed", seed)
@@ -274,21 +289,19 @@ def check(code):
     for (place, _), (_, number) in zip(marks(key, "circle[@r='7']"), marks(key, "circle[@r='9']")):
         rings.setdefault(int(number), []).append(place)
 
-    part = "the sheet"
-    try:
+    with checking(code, "the sheet"):
         cliff = Cliff(f"{code}.svg")
         check_level(cliff, *LEVELS[level])
         check_letters(cliff)
         check_dips(cliff)
         assert picture_in(f"{code}-key.svg") == picture_in(f"{code}.svg")
         assert len(conclusions) == len(rings) >= 6
-        for number, (older, younger, part, position, remark) in enumerate(conclusions, 1):
-            check_reason(cliff, older, younger, part, position, rings[number])
-            check_remark(cliff, part, remark, rings[number])
-        part = "the sample answer and the either-order list"
+    for number, (older, younger, reason, position, remark) in enumerate(conclusions, 1):
+        with checking(code, reason):
+            check_reason(cliff, older, younger, reason, position, rings[number])
+            check_remark(cliff, reason, remark, rings[number])
+    with checking(code, "the one right answer and the either-order list"):
         check_answers(cliff, words, conclusions)
-    except Exception as error:
-        raise AssertionError(f"{code}: {part}") from error
 
 
 if __name__ == "__main__":
