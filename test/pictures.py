@@ -3,6 +3,11 @@
 
 An argument sets how many of the first seeds to try at each level. It tries as many again from all
 over the range that `new` picks from, and the cliffs in RARE.
+
+Two keys are known to be rejected though they're right, because this script misreads their pictures:
+- On hard-115643, a fault ends at the wall that two dikes share, and the script takes both dikes to
+  have cut it off.
+- On hard-337648, a stroke about a millimeter long makes the script split fault L in two.
 """
 import cmath
 import math
