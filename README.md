@@ -1,27 +1,83 @@
 # Read the Canyon Wall
 
-`canyon` makes geology puzzles for exams. It invents a history of layers, tilts, erosion, faults and
-dikes, and draws the cliff that's left. Then it reads the order of events back from the picture
-alone, so the key only concludes what a student could see, and cites the contact for each conclusion.
-The key's "One right answer" is the order in which the events really happened. That order has no say
-in the rest of the key, the letters given on a sheet, the marking or the scores.
+`canyon` makes geology puzzles for an earth science teacher's exams, and grades the answers. Each
+sheet shows a new cliff with layers, tilts, erosion, faults and dikes, and asks for the order of its
+lettered events. The key only concludes what a student could see, and cites the contact behind each
+conclusion. Events that could have happened in either order are accepted both ways.
 
-    stet build -o tmp/canyon && PATH="$PWD/tmp:$PATH"
+The reasoning from a cliff's contacts to its key, marks and scores is [proved](#whats-proved). Finding
+those contacts on the picture is [only tested](#whats-only-tested), and so is drawing it.
 
-    canyon new exam                         # saves a random sheet and its key in exam/, as SVG
-    canyon new exam --level easy --seed 1   # saves exam/easy-1.svg and exam/easy-1-key.svg
+## One exam, from start to finish
+**1. Build the program,** in this folder.
 
-Print them from a browser. The patterns don't depend on color. The code on a sheet, such as easy-1,
-is all that the other commands need:
+```sh
+stet build -o tmp/canyon && PATH="$PWD/tmp:$PATH"
+```
 
-    canyon sheet easy-1                     # prints that sheet's SVG again
-    canyon key easy-1                       # prints its key as text
-    canyon mark easy-1 D C G F A H B I E    # Accepted.
-    canyon mark easy-1 DCFGAHBIE            # Not accepted. It goes against: 4. G before F. Dike F cuts…
-    canyon grade class.csv                  # prints a whole class's scores, with partial credit
-    canyon grade class.csv --missed         # prints what to teach again
+**2. Make a sheet and its key.** Leave out `--seed` to get a new cliff each time.
 
-**Anyone who has the program can get the key** from the code on a sheet, and that includes a student.
+```sh
+canyon new exam --level easy --seed 1
+```
+```text
+Saved easy-1.svg and easy-1-key.svg
+```
+
+Open the two files in exam/ with a browser, and print them. The patterns don't depend on color. The
+sheet carries its code, easy-1, which is all that the other commands need.
+
+**3. Type in the class's answers.** You can save them from a spreadsheet as CSV, or make the file like
+this. Seat 3 was absent.
+
+```sh
+cat > exam/class.csv <<END
+name,code,answer
+Seat 1,easy-1,DCGAHFBIE
+Seat 2,easy-1,CDGAHFBEI
+Seat 3,,
+END
+```
+
+**4. Grade the class.** Each event is worth one point.
+
+```sh
+canyon grade exam/class.csv
+```
+```text
+name,code,score,out_of,percent,lost,against,unknown
+Seat 1,easy-1,9,9,100,,,
+Seat 2,easy-1,7,9,78,C E,1 9,
+Seat 3,,,,,,,
+```
+
+Seat 2 went `against` the key's conclusions 1 and 9, and `lost` the points for events C and E.
+
+**5. See what to teach again.** This counts the students who went against each conclusion, for each
+cliff, with the most missed first. Absent students aren't counted.
+
+```sh
+canyon grade exam/class.csv --missed
+```
+```text
+Cliff easy-1: 1 of 2 accepted
+  1 against 1. D before C. Chalk C rests on dolostone D (62 m across, 3 m up).
+  1 against 9. I before E. Shale E rests on breccia I (24 m across, 38 m up).
+```
+
+## The fine points
+
+### Other commands, and the levels
+```sh
+canyon sheet easy-1                   # This prints the sheet's SVG again.
+canyon key easy-1                     # This prints its key as text.
+canyon mark easy-1 D C G F A H B I E  # This answer is accepted.
+canyon mark easy-1 DCFGAHBIE          # This one isn't, since dike F cuts sandstone G.
+```
+
+`mark` accepts one answer or says why not, and only `grade` gives partial credit. The key's "One right
+answer" is the order in which the events really happened. That order has no say in the rest of the
+key, the letters given on a sheet, the marking or the scores.
 
 | Level | Events | Faults and dikes | Buried erosion surfaces | Tilts |
 |-|-|-|-|-|
@@ -29,53 +85,45 @@ is all that the other commands need:
 | medium (the default) | 11 to 13 | 3 | 1 | 0 or 1 |
 | hard | 15 to 18 | 4 | 2 | 1 or 2 |
 
-It exits with 1 if `mark` doesn't accept an answer, 2 for a bad command line or a class's file that
-can't be graded, and 3 if it can't write.
+The program exits with 1 if `mark` doesn't accept an answer, 2 for a bad command line or a class's file
+that can't be graded, and 3 if it can't write.
 
-## Giving a head start
+### Giving a head start
 With `--given N`, a sheet has up to N of its answer boxes filled in, from the oldest end. Nothing else
 on it changes, not even its code. N is from 0 to 99, and 0 is the same as leaving the option out.
 
-    canyon new exam --level easy --seed 1 --given 3
-    canyon sheet easy-1 --given 3
-    canyon key easy-1 --given 3
+```sh
+canyon new exam --level easy --seed 1 --given 3
+canyon sheet easy-1 --given 3
+canyon key easy-1 --given 3
+```
 
-The first saves exam/easy-1-given-3.svg and exam/easy-1-given-3-key.svg, and leaves the ordinary two
-files alone. The key, printed or saved, gets a line that shows every box:
+The first of those saves exam/easy-1-given-3.svg and exam/easy-1-given-3-key.svg, and leaves the
+ordinary two files alone. The key, printed or saved, gets a line that shows every box:
 
-    Given on the sheet: D C G _ _ _ _ _ _
+```text
+Given on the sheet: D C G _ _ _ _ _ _
+```
 
-**You may get fewer than N letters,** with no warning. The files are still named for N, so look at
-that line.
-- The last two boxes always stay empty.
-- The letters stop at the first box that more than one event could fill, since printing one there
-  would shut out a right answer. Box 4 of easy-1 may hold A or F, so it never gets more than three.
-  That's common: about a third of easy and medium cliffs, and three quarters of hard ones, stop at
-  three letters or fewer.
+The last two boxes always stay empty. The letters also stop at the first box that more than one event
+could fill, since printing one there would shut out a right answer. Box 4 of easy-1 may hold A or F,
+so that sheet never gets more than three.
 
 `mark` and `grade` don't take the option. **Type the whole row, printed letters included.** Those earn
 points like any others.
 
-## Grading a class
-Save the answers from a spreadsheet as UTF-8 CSV, with the columns `name`, `code` and `answer` in any
-order and case. Other columns, blank rows and spaces around a cell are ignored. Rows may have
-different codes, or the same name. A name with neither code nor answer is an absent student. So is one
-whose answer is just the word `absent`, in any case, with or without a code. A blank answer beside a
-code scores 0.
+### The class's file
+The file is UTF-8 CSV, with the columns `name`, `code` and `answer` in any order and case. Other
+columns, blank rows and spaces around a cell are ignored. Rows may have different codes, or the same
+name. A name with neither code nor answer is an absent student. So is one whose answer is just the word
+`absent`, in any case, with or without a code. A blank answer beside a code scores 0.
 
-    name,code,answer
-    Seat 1,easy-1,DCGAHFBIE
-    Seat 6,easy-1,CDGAHFBEI
-    Seat 7,,
+A row is bad if it has the wrong number of cells, a blank name, an answer that `mark` can't read, a bad
+code (even beside `absent`), or any other answer with no code. Each is reported by its number in the
+spreadsheet, and nobody is graded until they're mended.
 
-For that file, `canyon grade` prints:
-
-    name,code,score,out_of,percent,lost,against,unknown
-    Seat 1,easy-1,9,9,100,,,
-    Seat 6,easy-1,7,9,78,C E,1 9,
-    Seat 7,,,,,,,
-
-**Each event is worth one point,** and an answer gets full marks exactly when `mark` accepts it.
+### How an answer is scored
+An answer gets full marks exactly when `mark` accepts it. Otherwise these rules apply.
 - An event that's left out, or listed more than once, is `lost`.
 - Of the others, as few as possible are lost, so that no two that remain are against the key's order.
   That includes two that a chain of conclusions joins, even through lost events.
@@ -83,27 +131,14 @@ For that file, `canyon grade` prints:
 - A letter that the cliff doesn't have is `unknown`. It's passed over, but limits the score to one
   below full marks.
 
-Seat 6 goes `against` the key's conclusions 1 (D before C) and 9 (I before E). One event of each pair
-has to go, and the alphabet picks C and E. The other seven are in order, so that's 7 of 9, or 78
-percent. Halves are rounded up. `against` only has conclusions whose two letters are each listed once.
+In the example, Seat 2 reverses D before C, and I before E. One event of each pair has to go, and the
+alphabet picks C and E. The other seven are in order, so that's 7 of 9, or 78 percent. Halves are
+rounded up. The `against` column only has conclusions whose two letters are each listed once.
 
-**Shuffled letters earn about 40 to 50 percent,** since some fall in order by chance. Allow for that
-when you turn scores into grades. The average is about 47 on easy cliffs, 43 on medium and 38 on hard.
-
-With `--missed`, it prints how many students went against each conclusion, for each cliff, with the
-most missed first. Absent students aren't counted.
-
-    Cliff easy-1: 1 of 2 accepted
-      1 against 1. D before C. Chalk C rests on dolostone D (62 m across, 3 m up).
-      1 against 9. I before E. Shale E rests on breccia I (24 m across, 38 m up).
-
-A row is bad if it has the wrong number of cells, a blank name, an answer that `mark` can't read, a bad
-code (even beside `absent`), or any other answer with no code. Each is reported by its number in the
-spreadsheet, and nobody is graded until they're mended.
-
-## Faults that stop short of a layer
-A fault's path is its line, carried straight on upward from where it ends. A contact where one layer
-rests on another, with no erosion surface between, dates the fault in three ways:
+### Faults that stop short of a layer
+A fault's path is its line, carried straight on upward from where it ends. Dikes have no paths. A
+contact where one layer rests on another, with no erosion surface between, dates the fault in three
+ways.
 - If it shows on both sides of the path and is out of line, both layers are older than the fault.
   The key rings a place on each side (see easy-112), and gives their heights. If the contact dips,
   it also says which side is lower, allowing for that (see hard-412).
@@ -113,24 +148,29 @@ rests on another, with no erosion surface between, dates the fault in three ways
   crossing. The key rings a place on each side, and says where the contact's line meets the path
   (see medium-494870).
 
-Each ringed place needs 0.7 m of clear picture around it, as any plain contact does, but the pieces
-of layer there needn't carry letters. Where the evidence falls short, **the order stays open**, and
-both ways are accepted. That's so if there's less room, if the contact shows on just one side, if
-another fault could have moved the path or made a step between the two places, or if the path is that
-of a piece of the fault with no letter. Dikes have no paths.
-
 The sheet's fifth ground rule says that a fault is younger than layers that are stepped across its
 path, and older than layers that cross it unbroken. Layers that "cross it unbroken" include those that
 stay in line behind a dike or across the canyon (see medium-494870). Layers that are "stepped across
 its path" leave out those that a second fault stepped in the same gap (see medium-128).
 
-**A student isn't marked wrong for missing a longer argument,** so `mark` accepts a few answers that a
-closer look would rule out. On medium-55215, two faults pass through the step in chert F. At least one
-of them came after F, yet an answer that puts both before it is accepted.
+Each ringed place needs 0.7 m of clear picture around it, as any plain contact does, but the pieces
+of layer there needn't carry letters. Where the evidence falls short, **the order stays open**, and
+both ways are accepted. That's so if there's less room, if the contact shows on just one side, if
+another fault could have moved the path or made a step between the two places, or if the path is that
+of a piece of the fault with no letter.
 
 ## Limits
+- **Anyone who has the program can get the key** from the code on a sheet, and that includes a student.
+- **Shuffled letters earn about 40 to 50 percent,** since some fall in order by chance. The average is
+  about 47 on easy cliffs, 43 on medium and 38 on hard. A head start raises that, since the printed
+  letters earn points. Allow for both when you turn scores into grades.
+- **`--given N` may fill fewer than N boxes,** with no warning. The files are still named for N, so look
+  at the key's "Given on the sheet" line. About a third of easy and medium cliffs, and about 70 percent
+  of hard ones, stop at three letters or fewer.
+- A student isn't marked wrong for missing a longer argument, so `mark` accepts a few answers that a
+  closer look would rule out. On medium-55215, two faults pass through the step in chert F. At least
+  one of them came after F, yet an answer that puts both before it is accepted.
 - An unbroken erosion surface doesn't date a fault that stops short of it (see hard-306926).
-- A head start raises chance scores, since the printed letters earn points.
 - `grade` can't notice another cliff's code. Every seed is a cliff, so a mistyped one is graded.
 - `grade` prints a name like `=1+1` as given, and a spreadsheet may take that for a formula.
 - `grade` refuses semicolon files, and unusual dashes or spaces between letters, such as an en dash
@@ -193,41 +233,33 @@ checked on every run.
   open.
 
 ## What's only tested
-- Where the polygons go, against a model that follows single points back through the history.
-- Finding and measuring the contacts.
-- Finding contacts that are stepped, unbroken or in line on faults' paths, and ruling out other
-  faults. A test walks along each contact by itself, to see that the key misses none where no second
-  fault interferes.
-- The drawing, the legend and the key's words. test/pictures.py reads about 260 saved sheets back
-  from their SVG, and checks each key against its picture in two ways:
-  - Each ring shows what its sentence says: which event covers or cuts which, the dips behind a tilt,
-    or a contact that's stepped, unbroken or in line, with no other fault to account for it.
-  - It works the sheet without the key, and has to find no order for any either-order pair. It
-    follows the same rules as the program, so it wouldn't find one that takes a longer argument.
-- That the sheet prints each rule that the key rests on, and that its rules about a layer's dip, a
-  layer alongside a fault and a shifted path are true of the cliffs.
-- That the printed key and the saved one both show the true order as their one right answer.
-- That the key's "Given on the sheet" line, printed or saved, shows just what the sheet's boxes do,
-  and that nothing else on the sheet changes. test/boxes.py reads 78 such sheets back from their SVG.
-- Reading `--given`, and which files `new` saves with it.
-- That the numbers on a key's picture cover no letter, ring or other number.
-- Reading an answer's letters, and that the commands pass the right cliff to the proved parts.
-- Reading a class's file, printing its scores with their lists sorted, and all of `--missed`.
-- That a thousand scrambled answers on ten hard cliffs take under five seconds (about one).
-  test/grades.py times that, and works out each of those rows again from the printed key.
-- That a fair cliff is always found.
-- That codes keep their meaning. test/codes.sh pins 500 sheets and keys of each level, from all over
-  the seeds that `new` picks, and 63 sheets with small seeds. It would miss a change to one in a
-  hundred of a level's cliffs about once in 150 tries, but one in a thousand more often than not. So
-  src/codes.tests also pins codes that get another cliff if a measured limit, such as the room for a
-  letter or the angle between two cuts, moves up or down by half a percent. The limits that hardly
-  any cliff comes near are tested from both sides on lines that are placed by hand.
+- **Making and reading a cliff is only tested.** That covers where the polygons go, finding and
+  measuring the contacts, following faults' paths, and that a fair cliff is always found. The tests
+  compare those with slow models, such as one that follows single points back through the history.
+- **What's drawn and printed is only tested.** Scripts read about 260 saved sheets back from their SVG,
+  and check each sentence of the key against the picture. They also work each sheet without its key,
+  by the program's own rules, so they wouldn't find an order that takes a longer argument. Other tests
+  check the one right answer, the given letters, and that the key's numbers cover no letter or ring.
+- **The sheet's ground rules are only tested.** Each one that the key rests on has to be printed, and
+  those about dips, a layer alongside a fault and a shifted path are checked against the cliffs.
+- **The commands are only tested.** That covers reading options, answers and a class's file, passing
+  the right cliff to the proved parts, saving the files, and printing the scores and `--missed`. A
+  thousand answers on ten hard cliffs have to be graded in under five seconds, and take about one.
+- **That codes keep their cliffs is only tested.** The tests pin 500 sheets and keys of each level, and
+  cliffs that sit right at a measured limit. They could miss another change that only touches one cliff
+  in a thousand.
 
 ## The code
 In src/, `invent` makes a history, `history` applies it to `geometry`'s exact polygons, and `face`
-keeps what's in view. `traces`, `labels` and `clues` read the face, and `order` and `marking` reason
-from the clues. `puzzle` picks a fair cliff, which `picture`, `sheet`, `key` and `key_page` present.
-For a class, `roster` reads the file, `scoring` scores an answer, and `grades` words the results.
-The claims are beside the code, and src/proofs/ has their longer lemmas.
+keeps what's in view. `traces` follows its lines, `labels` places its letters, and `view` measures the
+result. `contacts` reads `clues` from that, and `draft` judges whether they make a fair question.
+`puzzle` takes the first cliff that does, and `rocks` deals its kinds of rock. **An edit to any of those,
+or to what `draft` imports, can change the cliff that a printed code gets.**
 
-In test/, cliff.py reads a sheet's SVG and orders.py works the sheet, both for pictures.py.
+Only then does `fault_paths` add its clues. `order` and `marking` reason from the clues, and `picture`,
+`sheet`, `key` and `key_page` present the puzzle. For a class, `roster` reads the file, `scoring` scores
+an answer, and `grades` words the results. NOTES.md has the rules that a change has to keep.
+
+The claims are beside the code, and src/proofs/ has their longer lemmas. Each module's tests are beside
+it too, each command's are in src/commands/, and the scripts in test/ try the built program. To check
+everything, run `stet prove --thorough`, and then `stet test --thorough --scripts`.
